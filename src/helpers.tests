@@ -1,0 +1,23 @@
+// Steps that the scenes share. A scene runs the real server beside an empty database, on a
+// simulated network and clock that starts on 2027-03-01.
+import json
+import server/scenarios { Reply, TestClient, anonymous, as_user }
+
+pub const admin_settings: List<Text> = ["ADMIN_NAME=root", "ADMIN_PASSWORD=root's password"]
+
+pub fn password_of(name: Str) -> Text { "{name}'s password" }
+
+pub fn try_log_in(name: Str, password: Str) -> Reply {
+  anonymous().post("/login", json.object().put("name", name).put("password", password).finish())
+}
+
+pub fn log_in(name: Str) -> TestClient {
+  as_user(name).with_login(try_log_in(name, password_of(name)))
+}
+
+pub fn named(name: Str) -> Text { json.object().put("name", name).finish() }
+
+// Returns the new site's path.
+pub fn add_site(ecologist: TestClient, name: Str) -> Text {
+  "/sites/{ecologist.post("/sites", named(name)).int_at("id")}"
+}

@@ -1,0 +1,48 @@
+// A service that keeps light traps' nightly moth counts, and estimates how many species each site
+// holds. Any number of copies can share the database. NOTES.md lists the rules that must always
+// hold, and README.md says what checks each of them.
+
+import cores
+import settings
+import system
+import server/account
+import server/config
+import server/db { Db }
+import server/http
+import server/members
+import server/session
+import server/session_sql
+import ./access { Role }
+import ./accounts
+import ./database
+import ./sites
+
+fn add_routes(edit router: http.Router<Text>) {
+  accounts.add_routes(edit router)
+  sites.add_routes(edit router)
+  router.health("/healthz", () => true)
+}
+
+fn main() {
+  system.private_file_modes()
+  account.reserve_hash_memory()
+  session.bearer_only()
+  host = settings.host("HOST") else "127.0.0.1"
+  port = settings.port("PORT") else 8080
+  http_config = http.Config { max_body: 65_536, staff_role: Int(Role.admin) }
+
+  // Check the settings first, since a migration can't be undone.
+  http_config.validate(host)
+
+  // A site's traps all upload at dawn, and at this level they take turns instead of conflicting.
+  // So each rule about rows has to be kept by a constraint or a lock.
+  var opened = db.open_from_settings(db.all_read_committed())
+  opened.migrate<database.Migrations>()
+
+  with Db = opened, session.Sessions = session_sql.in_db() {
+    members.add_admin_from_env("ADMIN_NAME", "ADMIN_PASSWORD", access.accounts, Int(Role.admin))
+    cores.each(config.core_count(port), _ => {
+      http.serve(host, port, http_config, access.sign_in, http.json_errors, add_routes)
+    })
+  }
+}
