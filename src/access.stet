@@ -19,6 +19,7 @@ pub Role is Json
 
 pub type Member = http.SignedIn<Text>
 pub type Ecologist = verbs.HasRole<Text, 1>
+pub type Admin = http.Staff<Text>
 
 pub const accounts = members_sql.Accounts {}
 

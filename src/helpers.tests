@@ -21,3 +21,13 @@ pub fn named(name: Str) -> Text { json.object().put("name", name).finish() }
 pub fn add_site(ecologist: TestClient, name: Str) -> Text {
   "/sites/{ecologist.post("/sites", named(name)).int_at("id")}"
 }
+
+pub fn new_member(name: Str, role: Str) -> Text {
+  json.object().put("name", name).put("password", password_of(name)).put("role", role).finish()
+}
+
+// Has the first admin add a member, who then logs in.
+pub fn add_member(name: Str, role: Str) -> TestClient {
+  expect log_in("root").post("/members", new_member(name, role)).status() == 201
+  log_in(name)
+}

@@ -1,8 +1,8 @@
 import keys { FakeKeys }
 import server/db { Schema }
-import server/scenarios { anonymous }
+import server/scenarios { anonymous, as_user }
 import server/test_db
-import ./helpers { add_site, log_in, named, try_log_in }
+import ./helpers { add_member, add_site, log_in, named, new_member, password_of, try_log_in }
 
 with scenarios
 
@@ -24,5 +24,55 @@ test "the first admin logs in and adds sites, which strangers can't see" {
     expect root.post("/sites", named(" ")).status() == 400
     expect root.get("/sites").json_at("items") == `[{"id":1,"name":"Wytham"}]`
     expect anonymous().get("/sites").status() == 401
+  })
+}
+
+// ## Members
+
+test "a researcher reads, an ecologist adds sites, and only an admin manages members" {
+  with_server(() => {
+    (rae, eco) = (add_member("rae", "researcher"), add_member("eco", "ecologist"))
+    expect rae.get("/sites").status() == 200
+    expect rae.post("/sites", named("Wytham")).status() == 403
+    expect eco.post("/sites", named("Wytham")).status() == 201
+    for member in [rae, eco] {
+      expect member.get("/members").status() == 403
+      expect member.post("/members", new_member("pal", "researcher")).status() == 403
+    }
+
+    root = log_in("root")
+    expect root.post("/members", new_member("RAE", "admin")).status() == 409
+    listed = root.get("/members")
+    expect listed.int_at("items.size") == 3 and listed.contains(`"name":"eco","role":"ecologist"`)
+  })
+}
+
+test "a member who is removed loses access at once, and an admin can't be removed" {
+  with_server(() => {
+    (rae, root) = (add_member("rae", "researcher"), log_in("root"))
+    id_of_rae = try_log_in("rae", password_of("rae")).text_at("id")
+    id_of_root = try_log_in("root", password_of("root")).text_at("id")
+    expect rae.delete("/members/{id_of_root}").status() == 403
+    expect root.delete("/members/{id_of_root}").status() == 403
+    expect root.delete("/members/{id_of_rae}").status() == 204
+    expect root.delete("/members/{id_of_rae}").status() == 404
+    expect rae.get("/sites").status() == 401
+    expect try_log_in("rae", password_of("rae")).status() == 401
+  })
+}
+
+test "a new password or a logout ends a session" {
+  with_server(() => {
+    before = add_member("rae", "researcher")
+    guess = `{"password": "a wrong guess", "new_password": "one that only rae knows"}`
+    expect before.post("/password", guess).status() == 403
+
+    changed = before.post("/password", guess.replace("a wrong guess", password_of("rae")))
+    after = as_user("rae").with_login(changed)
+    expect before.get("/sites").status() == 401 and after.get("/sites").status() == 200
+    expect try_log_in("rae", password_of("rae")).status() == 401
+
+    expect after.post("/logout", "").status() == 204
+    expect after.get("/sites").status() == 401
   })
 }
