@@ -3,6 +3,7 @@
 
 import json { Json }
 import sql
+import server/api_keys_sql
 import server/auth
 import server/http
 import server/members_sql
@@ -23,9 +24,16 @@ pub type Admin = http.Staff<Text>
 
 pub const accounts = members_sql.Accounts {}
 
+// A bearer token is a trap's key or a member's session.
 pub fn sign_in(request: http.SignInRequest) -> auth.SignIn<Text> {
-  members_sql.identify_caller(request, accounts)
+  by_key = api_keys_sql.by_api_key(request.bearer(), members_sql.account_of)
+  if by_key is :unknown { members_sql.identify_caller(request, accounts) } else { by_key }
 }
+
+// Routes with these options refuse a member's session, and all others refuse a trap's key.
+pub const for_controllers = http.Options { caller_kinds: ["device"] }
+
+pub fn trap_id_of(device: Str) -> Int { device.to_int() else panic("a device is a trap's id") }
 
 // ## Tables
 // The whole project shares them, so every member may read every row.
@@ -41,3 +49,20 @@ pub Sites is row_ids.Table {
 pub fn sites() -> sql.Rows<Sites> { Sites.rows().read_only() }
 
 pub fn editable_sites(_: Ecologist) -> sql.Writable<Sites, sql.Everyone> { Sites.rows() }
+
+// A trap stays at its site, since its past nights belong there.
+pub type Traps {}
+
+Traps is tables.Shared {
+  name = "trap"
+  fixed = ["site_id"]
+}
+
+pub Traps is row_ids.Table {
+  Key = Int
+  fn column() -> row_ids.Column { Traps.whole().ids_in("id") }
+}
+
+pub fn traps() -> sql.Rows<Traps> { Traps.rows().read_only() }
+
+pub fn editable_traps(_: Ecologist) -> sql.Writable<Traps, sql.Everyone> { Traps.rows() }

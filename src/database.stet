@@ -1,4 +1,5 @@
 // The tables.
+import server/api_keys_sql
 import server/db
 import server/idempotency_sql
 import server/members_sql
@@ -17,6 +18,18 @@ pub Migrations is db.Schema {
     db.step(
       "create_site",
       "create table site (id bigserial primary key, name text not null unique)",
+    ),
+    api_keys_sql.create_table,
+    db.step(
+      "create_trap",
+      """
+        create table trap (
+          id bigserial primary key,
+          site_id bigint not null references site,
+          name text not null,
+          unique (site_id, id),
+          unique (site_id, name))
+        """,
     ),
   ]
 }

@@ -31,3 +31,21 @@ pub fn add_member(name: Str, role: Str) -> TestClient {
   expect log_in("root").post("/members", new_member(name, role)).status() == 201
   log_in(name)
 }
+
+// Returns the new trap's path.
+pub fn add_trap(ecologist: TestClient, site: Str, name: Str) -> Text {
+  "/traps/{ecologist.post("{site}/traps", named(name)).int_at("id")}"
+}
+
+pub fn ask_for_key(member: TestClient, trap: Str, password: Str) -> Reply {
+  member.post("{trap}/key", json.object().put("password", password).finish())
+}
+
+pub fn with_key(reply: Reply) -> TestClient {
+  as_user("controller").with_header("authorization", "Bearer {reply.text_at("key")}")
+}
+
+// Has the first admin add a trap, and returns its controller.
+pub fn add_controller(root: TestClient, site: Str, name: Str) -> TestClient {
+  with_key(ask_for_key(root, add_trap(root, site, name), password_of("root")))
+}

@@ -16,10 +16,12 @@ import ./access { Role }
 import ./accounts
 import ./database
 import ./sites
+import ./traps
 
 fn add_routes(edit router: http.Router<Text>) {
   accounts.add_routes(edit router)
   sites.add_routes(edit router)
+  traps.add_routes(edit router)
   router.health("/healthz", () => true)
 }
 

@@ -1,8 +1,12 @@
 import keys { FakeKeys }
+import tasks
 import server/db { Schema }
 import server/scenarios { anonymous, as_user }
 import server/test_db
-import ./helpers { add_member, add_site, log_in, named, new_member, password_of, try_log_in }
+import ./helpers {
+  add_controller, add_member, add_site, add_trap, ask_for_key, log_in, named, new_member,
+  password_of, try_log_in, with_key,
+}
 
 with scenarios
 
@@ -74,5 +78,53 @@ test "a new password or a logout ends a session" {
 
     expect after.post("/logout", "").status() == 204
     expect after.get("/sites").status() == 401
+  })
+}
+
+// ## Traps and their keys
+
+test "a trap is listed at its own site, where its name is unique" {
+  with_server(() => {
+    (eco, rae) = (add_member("eco", "ecologist"), add_member("rae", "researcher"))
+    (wood, fen) = (add_site(eco, "Wytham"), add_site(eco, "Wicken"))
+    for site in [wood, fen] { _ = add_trap(eco, site, "North") }
+    expect eco.post("{fen}/traps", named("North")).status() == 409
+    expect eco.post("/sites/99/traps", named("North")).status() == 404
+    expect rae.post("{fen}/traps", named("South")).status() == 403
+    expect rae.get("{fen}/traps").json_at("items") == `[{"id":2,"site_id":2,"name":"North"}]`
+  })
+}
+
+test "making a key takes an ecologist and their password" {
+  with_server(() => {
+    (eco, rae) = (add_member("eco", "ecologist"), add_member("rae", "researcher"))
+    trap = add_trap(eco, add_site(eco, "Wytham"), "North")
+    expect ask_for_key(rae, trap, password_of("rae")).status() == 403
+    expect rae.delete("{trap}/key").status() == 403
+    expect ask_for_key(eco, trap, "a wrong guess").status() == 403
+    expect ask_for_key(eco, "/traps/99", password_of("eco")).status() == 404
+
+    controller = with_key(ask_for_key(eco, trap, password_of("eco")))
+    expect controller.get("/trap").text_at("name") == "North"
+    expect eco.get("/trap").status() == 401
+
+    // The trap goes on working after the ecologist who set it up has left.
+    id_of_eco = try_log_in("eco", password_of("eco")).text_at("id")
+    expect log_in("root").delete("/members/{id_of_eco}").status() == 204
+    expect controller.get("/trap").status() == 200
+  })
+}
+
+test "a trap has one key, even if several are made at once, until that's revoked" {
+  with_server(() => {
+    root = log_in("root")
+    site = add_site(root, "Wytham")
+    (trap, neighbor) = (add_trap(root, site, "North"), add_controller(root, site, "South"))
+    controllers = tasks.map_index(3, _ => with_key(ask_for_key(root, trap, password_of("root"))))
+    expect controllers.map(each => each.get("/trap").status()).sorted() == [200, 401, 401]
+
+    expect root.delete("{trap}/key").status() == 204
+    expect controllers.all(each => each.get("/trap").status() == 401)
+    expect neighbor.get("/trap").status() == 200
   })
 }

@@ -20,6 +20,9 @@ pub type Name = Text
 
 pub data Site is Json, Row { id: Id<Sites>, name: Text }
 
+// Fails with 404 if there's no such site.
+pub fn find(edit tx: Tx, id: Int) -> Site { error.found(tx.find<Site>(access.sites(), id)) }
+
 fn list_sites(_: Member, paging: owned.Wanted<100>) -> Page<Site> {
   db.page<Site>(access.sites(), "id", paging.page())
 }
