@@ -5,6 +5,7 @@ import json { Json }
 import sql
 import server/api_keys_sql
 import server/auth
+import server/db { Tx }
 import server/http
 import server/members_sql
 import server/row_ids
@@ -32,6 +33,16 @@ pub fn sign_in(request: http.SignInRequest) -> auth.SignIn<Text> {
 
 // Routes with these options refuse a member's session, and all others refuse a trap's key.
 pub const for_controllers = http.Options { caller_kinds: ["device"] }
+
+// A trap's controller, whose key can't be revoked until the transaction ends.
+pub check Controller { pub readonly trap_id: Int, pub readonly site_id: Int }
+
+pub fn admit_controller(edit tx: Tx, caller: http.SignedIn<Text>) -> Controller {
+  trap_id = trap_id_of(api_keys_sql.lock_device(edit tx, caller))
+  site_id = tx.one<Int>("select site_id from {traps()} where id = {trap_id}")
+    else panic("a trap is never deleted")
+  Controller { trap_id, site_id }
+}
 
 pub fn trap_id_of(device: Str) -> Int { device.to_int() else panic("a device is a trap's id") }
 
@@ -66,3 +77,18 @@ pub Traps is row_ids.Table {
 pub fn traps() -> sql.Rows<Traps> { Traps.rows().read_only() }
 
 pub fn editable_traps(_: Ecologist) -> sql.Writable<Traps, sql.Everyone> { Traps.rows() }
+
+pub type Reports {}
+
+Reports is tables.Shared {
+  name = "report"
+  fixed = ["site_id", "trap_id", "night"]
+}
+
+pub fn reports_of(site_id: Int) -> sql.Rows<Reports> {
+  Reports.rows().where("site_id = {site_id}").read_only()
+}
+
+pub fn own_reports(controller: Controller) -> sql.Writable<Reports, sql.Everyone> {
+  Reports.rows().restrict_to("trap_id = {controller.trap_id}")
+}

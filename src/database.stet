@@ -31,5 +31,23 @@ pub Migrations is db.Schema {
           unique (site_id, name))
         """,
     ),
+
+    // A trap has one row for a night, with all of its counts, so a new upload can only replace the
+    // last one whole. A failed night has no counts at all, and a night with no catch has `{}`.
+    db.step(
+      "create_report",
+      """
+        create table report (
+          site_id bigint not null,
+          night date not null,
+          trap_id bigint not null,
+          counts jsonb check (jsonb_typeof(counts) = 'object'),
+          failure text,
+          received_at timestamptz not null,
+          primary key (site_id, night, trap_id),
+          foreign key (site_id, trap_id) references trap (site_id, id),
+          constraint counts_or_failure check ((counts is null) <> (failure is null)))
+        """,
+    ),
   ]
 }

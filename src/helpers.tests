@@ -49,3 +49,9 @@ pub fn with_key(reply: Reply) -> TestClient {
 pub fn add_controller(root: TestClient, site: Str, name: Str) -> TestClient {
   with_key(ask_for_key(root, add_trap(root, site, name), password_of("root")))
 }
+
+pub fn upload(controller: TestClient, night: Str, body: Str) {
+  expect controller.put("/nights/{night}", body).status() == 204
+}
+
+pub const dead_bulb: Str = `{"failure": "dead bulb"}`

@@ -15,6 +15,7 @@ import server/session_sql
 import ./access { Role }
 import ./accounts
 import ./database
+import ./reports
 import ./sites
 import ./traps
 
@@ -22,6 +23,7 @@ fn add_routes(edit router: http.Router<Text>) {
   accounts.add_routes(edit router)
   sites.add_routes(edit router)
   traps.add_routes(edit router)
+  reports.add_routes(edit router)
   router.health("/healthz", () => true)
 }
 

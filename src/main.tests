@@ -1,11 +1,11 @@
 import keys { FakeKeys }
 import tasks
 import server/db { Schema }
-import server/scenarios { anonymous, as_user }
+import server/scenarios { TestClient, anonymous, as_user }
 import server/test_db
 import ./helpers {
-  add_controller, add_member, add_site, add_trap, ask_for_key, log_in, named, new_member,
-  password_of, try_log_in, with_key,
+  add_controller, add_member, add_site, add_trap, ask_for_key, dead_bulb, log_in, named, new_member,
+  password_of, try_log_in, upload, with_key,
 }
 
 with scenarios
@@ -126,5 +126,103 @@ test "a trap has one key, even if several are made at once, until that's revoked
     expect root.delete("{trap}/key").status() == 204
     expect controllers.all(each => each.get("/trap").status() == 401)
     expect neighbor.get("/trap").status() == 200
+  })
+}
+
+// ## Uploads
+
+// Runs a scene with the first admin, the path of a site and the controller of its one trap.
+fn with_trap(scene: fn(TestClient, Str, TestClient)) {
+  with_server(() => {
+    root = log_in("root")
+    site = add_site(root, "Wytham")
+    scene(root, site, add_controller(root, site, "North"))
+  })
+}
+
+test "a second upload for a night replaces the first, whichever kind each is" {
+  with_trap((root, site, trap) => {
+    upload(trap, "2026-06-01", `{"counts": {"Noctua pronuba": 3, "Biston betularia": 1}}`)
+    upload(trap, "2026-06-01", `{"counts": {"noctua  pronuba": 2}}`)
+    expect root.get("{site}/reports").json_at("items.0.counts") == `{"noctua pronuba":2}`
+
+    upload(trap, "2026-06-01", dead_bulb)
+    failed = root.get("{site}/reports")
+    expect failed.text_at("items.0.failure") == "dead bulb" and not failed.contains("counts")
+
+    upload(trap, "2026-06-01", `{"counts": {}}`)
+    empty = root.get("{site}/reports")
+    expect empty.json_at("items.0.counts") == `{}` and not empty.contains("failure")
+    expect empty.int_at("items.size") == 1
+  })
+}
+
+test "an upload that's unclear is refused, and leaves the last one alone" {
+  with_trap((root, site, trap) => {
+    upload(trap, "2026-06-01", dead_bulb)
+    before = root.get("{site}/reports").body
+    unclear = [
+      "",
+      `{}`,
+      `{"counts": null}`,
+      `{"counts": []}`,
+      `{"counts": {}, "failure": "dead bulb"}`,
+      `{"counts": {}, "faliure": "dead bulb"}`,
+      `{"failure": ""}`,
+      `{"failure": "a\u0000b"}`,
+      `{"counts": {"a": -1}}`,
+      `{"counts": {"a": 1.5}}`,
+      `{"counts": {"a": null}}`,
+      `{"counts": {"a": 1000000001}}`,
+      `{"counts": {"a": 1, "a": 2}}`,
+      `{"counts": {"a": 1, "A": 2}}`,
+      `{"counts": {" ": 1}}`,
+      `{"counts": {"a": 1}, "trap_id": 2}`,
+    ]
+    for body in unclear { expect trap.put("/nights/2026-06-01", body).status() == 400 }
+    expect root.get("{site}/reports").body == before
+  })
+}
+
+test "a night is a date from 1900 until tomorrow" {
+  with_trap((_, _, trap) => {
+    for night in ["1900-01-01", "2027-03-02"] { upload(trap, night, dead_bulb) }
+    for night in ["0000-01-01", "1899-12-31", "2027-03-03", "9999-12-31"] {
+      expect trap.put("/nights/{night}", dead_bulb).status() == 400
+    }
+
+    expect trap.put("/nights/2026-02-30", dead_bulb).status() == 404
+  })
+}
+
+test "reports are listed by site, in a range that includes both of its ends" {
+  with_trap((root, site, trap) => {
+    for day in [4, 2, 1, 3] { upload(trap, "2026-06-0{day}", dead_bulb) }
+    upload(add_controller(root, add_site(root, "Wicken"), "North"), "2026-06-02", dead_bulb)
+
+    listed = root.get("{site}/reports?from=2026-06-02&to=2026-06-03")
+    expect listed.int_at("items.size") == 2 and listed.text_at("items.0.night") == "2026-06-02"
+    expect root.get("{site}/reports?from=0001-01-01&to=9999-12-31").int_at("items.size") == 4
+    expect root.get("{site}/reports?from=0000-01-01").contains("year 1 or later")
+    expect root.get("{site}/reports?from=2026-06-03&to=2026-06-02").status() == 400
+    expect root.get("{site}/reports?from=June").status() == 400
+    expect root.get("/sites/99/reports").status() == 404
+  })
+}
+
+test "only a live key uploads, and it can't read or manage anything" {
+  with_trap((root, site, trap) => {
+    for other in [root, anonymous()] {
+      expect other.put("/nights/2026-06-01", dead_bulb).status() == 401
+    }
+
+    for path in ["/sites", "/members", "{site}/traps", "{site}/reports"] {
+      expect trap.get(path).status() == 401
+    }
+
+    expect trap.post("/sites", named("Wicken")).status() == 401
+    expect trap.delete("/traps/1/key").status() == 401
+    expect root.delete("/traps/1/key").status() == 204
+    expect trap.put("/nights/2026-06-01", dead_bulb).status() == 401
   })
 }

@@ -1,0 +1,66 @@
+// What a trap reports for one night.
+import unicode
+
+pub type Count = Int where 0 <= it <= 1_000_000_000
+
+// The number of moths of each species. A species may be listed with 0, and then wasn't caught.
+pub type Counts = Map<Text, Count>
+
+// A trap that worked and caught nothing has empty counts. One that failed has none at all.
+pub type Outcome = counts(Counts) | failure(Text)
+
+// Uploads and stored rows both have these two fields. Returns none unless just one is given.
+pub fn Outcome.of(take counts: Counts?, take failure: Text?) -> Outcome? {
+  // **A failure is never read as a catch,** and nor is a report that says nothing.
+  claim match result {
+    some(:counts(caught)) => old counts == some(caught) and old failure is none
+    some(:failure(reason)) => old failure == some(reason) and old counts is none
+    none => (old counts is none) == (old failure is none)
+  }
+
+  if counts is some(caught) {
+    return if failure is none { :counts(caught) } else { none }
+  }
+
+  :failure(try failure)
+}
+
+pub const max_species = 5_000
+const max_name_bytes = 200
+
+pub type BadCounts = too_many_species | bad_name | repeated
+
+// Returns the counts under their standard names. Two spellings of one species would otherwise be
+// two rare species, which is just what raises the estimate.
+pub fn with_standard_names(sent: Counts) -> Counts {
+  if sent.size > max_species { fail BadCounts.too_many_species }
+
+  var counts = Counts()
+  for name, count in sent {
+    species = standard_name(name) else fail BadCounts.bad_name
+    if counts.has(species) { fail BadCounts.repeated }
+    counts[species] = count
+  }
+
+  counts
+}
+
+// Returns the name in lower case, with one space between its words. Returns none if it's too long
+// or blank, or has a character that can't be seen.
+fn standard_name(name: Str) -> Text? {
+  if name.size > max_name_bytes { return none }
+
+  var spaced = ""
+  for c in name.chars {
+    if c.is_space() {
+      spaced.push(' ')
+    } else if c.is_unsafe_to_print() or unicode.is_default_ignorable(c) {
+      return none
+    } else {
+      spaced.push_char(c)
+    }
+  }
+
+  if spaced.is_blank() { return none }
+  unicode.name_key(spaced.words().list().join(" "))
+}

@@ -1,0 +1,102 @@
+// Controllers upload a report for each night, and members read them back.
+import error
+import json { Json }
+import sql { Row }
+import time { Date }
+import server/db { Page, Tx }
+import server/http { SignedIn }
+import server/owned
+import server/verbs { Verbs }
+import ./access { Controller, Member, Reports }
+import ./outcomes { Counts, Outcome }
+import ./sites
+
+pub fn add_routes(edit router: http.Router<Text>) {
+  // The body has room for as many species as a report may have, with the longest names.
+  router.with(http.Options { ..access.for_controllers, max_body: 2 << 20 }, group => {
+    group.change("PUT /nights/:night", upload)
+  })
+
+  router.query("GET /sites/:site_id/reports", list_reports)
+}
+
+// ## Uploading
+
+type Reason = Text where 1 <= it.char_count() <= 1_000
+data Upload is Json { counts: Counts?, failure: Reason? }
+
+fn upload(caller: SignedIn<Text>, edit tx: Tx, night: Date, sent: Upload) {
+  controller = access.admit_controller(edit tx, caller)
+  if not is_possible_night(night, time.date(Clock.now())) {
+    fail error.bad_request("A night can't be in the future, or before 1900.")
+  }
+
+  outcome = Outcome.of(sent.counts.map(counts => standardized(counts)), sent.failure)
+    else fail error.bad_request("Send either counts or a failure.")
+  save(edit tx, controller, night, outcome)
+}
+
+// `today` is in UTC, and a trap's own date may be a day ahead of that.
+fn is_possible_night(night: Date, today: Date) -> Bool {
+  night.year >= 1900 and time.days_between(today, night) <= 1
+}
+
+fn standardized(counts: Counts) -> Counts {
+  outcomes.with_standard_names(counts) catch e {
+    fail match e {
+      :too_many_species => error.bad_request("A report has at most {outcomes.max_species} species.")
+      :bad_name =>
+        error.bad_request("A species' name is blank, too long or has an invisible character.")
+      :repeated => error.bad_request("A species is listed twice.")
+    }
+  }
+}
+
+fn save(edit tx: Tx, controller: Controller, night: Date, outcome: Outcome) {
+  counts: json.AsText<Counts>? = if outcome is :counts(caught) { json.AsText(caught) } else { none }
+  failure: Text? = if outcome is :failure(reason) { reason } else { none }
+  tx.must_change("""
+    insert into {access.own_reports(controller)} (site_id, night, trap_id, counts, failure, received_at)
+    values ({controller.site_id}, {night}, {controller.trap_id}, {counts}, {failure}, now())
+    on conflict (site_id, night, trap_id) do update
+    set counts = excluded.counts, failure = excluded.failure, received_at = excluded.received_at
+    """)
+}
+
+// ## Reading
+
+// Postgres has no year 0.
+pub type Bound = Date where it.year >= 1, "must be in the year 1 or later"
+
+// As in ?from=2027-06-01&to=2027-06-30. Both nights are included, and either may be left out.
+pub data Range is http.Query { from: Bound? = none, to: Bound? = none }
+
+fn reports_in(site_id: Int, range: Range) -> sql.Rows<Reports> {
+  var rows = access.reports_of(site_id)
+  if range.from is some(first) {
+    if range.to is some(last) and last < first { fail error.bad_request("from is after to.") }
+    rows = rows.where("night >= {first}")
+  }
+
+  if range.to is some(last) { rows = rows.where("night <= {last}") }
+  rows
+}
+
+data Report is Json, Row {
+  night: Date,
+  trap_id: Int,
+  counts: json.AsText<Counts>?,
+  failure: Text?,
+  received_at: Moment,
+}
+
+fn list_reports(
+  _: Member,
+  edit tx: Tx,
+  site_id: Int,
+  range: Range,
+  paging: owned.Wanted<25>,
+) -> Page<Report> {
+  site = sites.find(edit tx, site_id)
+  tx.page<Report>(reports_in(site.id.value, range), "night, trap_id", paging.page())
+}
