@@ -1,0 +1,113 @@
+// Adds up a site's reports, one at a time in date order, into its curve and its estimate.
+import json { Json }
+import time { Date }
+import ./chao1
+import ./outcomes { Counts, Outcome }
+
+// The running totals at the end of a night on which at least one trap worked.
+pub data Point { night: Date, trap_nights: Int, individuals: Int, species: Int }
+
+// `totals` has the number of moths of each species that has been caught.
+pub type Survey { totals: Map<Text, Int> = Map(), curve: List<Point> = [] }
+  claim every _, total in @totals { total >= 1 }
+  claim is_rising(@curve) and end_of(@curve) == @totals.size
+
+pub fn Survey.new() -> Survey {
+  claim result.totals.is_empty() and result.curve.is_empty()
+
+  Survey {}
+}
+
+pub fn Survey.add(edit self, night: Date, outcome: Outcome) {
+  require if @curve.last() is some(last) { last.night <= night }
+
+  // **A failed night adds nothing.**
+  claim if outcome is :failure(_) { identical(self, old self) }
+
+  // **Each moth is counted once.**
+  claim if outcome is :counts(counts) {
+    every species: Text {
+      (@totals.get(species) else 0)
+        == ((old @totals).get(species) else 0) + (counts.get(species) else 0)
+    }
+  }
+
+  // **A trap that worked gives its night a point,** whether or not it caught anything.
+  claim if outcome is :counts(_) { ends_with_night(@curve, old @curve, night) }
+
+  :counts(counts) = outcome else return
+
+  var point = Point { night, trap_nights: 0, individuals: 0, species: 0 }
+  if @curve.last() is some(last) {
+    point = Point { ..last, night }
+    if last.night == night { _ = @curve.pop() }
+  }
+
+  add_counts(edit @totals, counts)
+  point.trap_nights += 1
+  point.individuals += counts.values().sum()
+  point.species = @totals.size
+  @curve.push(point)
+}
+
+fn add_counts(edit totals: Map<Text, Int>, counts: Counts) {
+  for species, count in counts {
+    if count > 0 { totals.get_or_insert(species, 0) += count }
+  }
+}
+
+// `nights` counts the dates on which a trap worked, and `trap_nights` counts each such trap.
+pub data Richness {
+  nights: Int,
+  trap_nights: Int,
+  individuals: Int,
+  observed_species: Int,
+  singletons: Int,
+  doubletons: Int,
+  chao1: chao1.Estimate?,
+  curve: List<Point>,
+}
+
+pub Richness is Json { writes_null = true }
+
+pub fn Survey.richness(self) -> Richness {
+  claim result.curve == @curve and result.nights == @curve.size
+  claim result.observed_species == @totals.size
+  claim (result.chao1 is none) == @totals.is_empty()
+  claim if result.chao1 is some(found) { chao1.is_chao1(found.estimate.units, @totals.values()) }
+
+  // **The estimate is never below the number of species observed.**
+  claim if result.chao1 is some(found) { found.estimate.units >= 100 * result.observed_species }
+
+  // **The curve never decreases, and ends at the number of species observed.**
+  claim is_rising(result.curve) and end_of(result.curve) == result.observed_species
+
+  totals = @totals.values()
+  Richness {
+    nights: @curve.size,
+    trap_nights: @curve.last()?.trap_nights else 0,
+    individuals: @curve.last()?.individuals else 0,
+    observed_species: totals.size,
+    singletons: totals.count(total => total == 1),
+    doubletons: totals.count(total => total == 2),
+    chao1: chao1.estimate(totals),
+    curve: @curve,
+  }
+}
+
+// Each point is for a later night than the one before it, and has no fewer species.
+spec fn is_rising(curve: [Point]) -> Bool {
+  every i in 1..curve.size {
+    curve[i - 1].night < curve[i].night and curve[i - 1].species <= curve[i].species
+  }
+}
+
+spec fn end_of(curve: [Point]) -> Int { curve.last()?.species else 0 }
+
+// The last point is for `night`, and the points of earlier nights are as they were.
+spec fn ends_with_night(curve: [Point], before: [Point], night: Date) -> Bool {
+  earlier = if before.last()?.night == some(night) { before[..before.size - 1] } else { before }
+  curve.size == earlier.size + 1
+    and curve[..earlier.size] == earlier
+    and curve[earlier.size].night == night
+}
