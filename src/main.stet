@@ -16,6 +16,7 @@ import ./access { Role }
 import ./accounts
 import ./database
 import ./reports
+import ./results
 import ./sites
 import ./traps
 
@@ -24,6 +25,7 @@ fn add_routes(edit router: http.Router<Text>) {
   sites.add_routes(edit router)
   traps.add_routes(edit router)
   reports.add_routes(edit router)
+  results.add_routes(edit router)
   router.health("/healthz", () => true)
 }
 

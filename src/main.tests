@@ -226,3 +226,78 @@ test "only a live key uploads, and it can't read or manage anything" {
     expect trap.put("/nights/2026-06-01", dead_bulb).status() == 401
   })
 }
+
+// ## Results
+
+// Over these nights, a has 5 moths, b has 2, and c, d and e have one each.
+fn upload_four_nights(trap: TestClient) {
+  upload(trap, "2026-06-04", `{"counts": {"A": 1, "b": 1, "d": 1, "e": 1}}`)
+  upload(trap, "2026-06-01", `{"counts": {"a": 4, "b": 1, "c": 1, "z": 0}}`)
+  upload(trap, "2026-06-02", dead_bulb)
+  upload(trap, "2026-06-03", `{"counts": {}}`)
+}
+
+test "a site's results cover its own nights, in date order" {
+  with_trap((root, site, trap) => {
+    upload_four_nights(trap)
+    elsewhere = add_controller(root, add_site(root, "Wicken"), "North")
+    upload(elsewhere, "2026-06-02", `{"counts": {"x": 1}}`)
+
+    expected = [
+      `{"nights":3,"trap_nights":3,"individuals":10,"observed_species":5,`,
+      `"singletons":3,"doubletons":1,"chao1":{"estimate":6.50,"lower_95":5.15,"upper_95":20.08},`,
+      `"curve":[{"night":"2026-06-01","trap_nights":1,"individuals":6,"species":3},`,
+      `{"night":"2026-06-03","trap_nights":2,"individuals":6,"species":3},`,
+      `{"night":"2026-06-04","trap_nights":3,"individuals":10,"species":5}]}`,
+    ]
+    expect add_member("rae", "researcher").get("{site}/richness").body == expected.join("")
+    for other in [trap, anonymous()] { expect other.get("{site}/richness").status() == 401 }
+    expect root.get("/sites/99/richness").status() == 404
+  })
+}
+
+test "a range has only its own nights, and one with only failures has no estimate" {
+  with_trap((root, site, trap) => {
+    upload_four_nights(trap)
+    expect root.get("{site}/richness?to=2026-06-03").int_at("observed_species") == 3
+    expect root.get("{site}/richness?from=2026-06-02").int_at("singletons") == 4
+    expect root.get("{site}/richness?from=2026-06-04&to=2026-06-01").status() == 400
+
+    failed = root.get("{site}/richness?from=2026-06-02&to=2026-06-02")
+    expect failed.int_at("nights") == 0 and failed.contains(`"chao1":null,"curve":[]`)
+  })
+}
+
+test "failures change nothing, unless one replaces a night's counts" {
+  with_trap((root, site, north) => {
+    upload(north, "2026-06-02", `{"counts": {"a": 1, "b": 1}}`)
+    before = root.get("{site}/richness").body
+
+    south = add_controller(root, site, "South")
+    for day in 1..=3 { upload(south, "2026-06-0{day}", dead_bulb) }
+    expect root.get("{site}/richness").body == before
+
+    upload(south, "2026-06-02", `{"counts": {"a": 1}}`)
+    both = root.get("{site}/richness")
+    expect (both.int_at("nights"), both.int_at("trap_nights"), both.int_at("doubletons"))
+      == (1, 2, 1)
+
+    upload(south, "2026-06-02", dead_bulb)
+    expect root.get("{site}/richness").body == before
+  })
+}
+
+test "each report is counted once, even where a page ends in the middle of a night" {
+  with_trap((root, site, north) => {
+    traps = [north, add_controller(root, site, "South")]
+    for day in 1..=26 {
+      for trap in traps {
+        upload(trap, "2026-06-{day.zero_pad(2)}", `{"counts": {"a": 1}}`)
+      }
+    }
+
+    found = root.get("{site}/richness")
+    expect (found.int_at("nights"), found.int_at("individuals")) == (26, 52)
+    expect root.get("{site}/richness?from=2026-06-02").int_at("individuals") == 50
+  })
+}

@@ -10,6 +10,7 @@ import server/verbs { Verbs }
 import ./access { Controller, Member, Reports }
 import ./outcomes { Counts, Outcome }
 import ./sites
+import ./survey { Survey }
 
 pub fn add_routes(edit router: http.Router<Text>) {
   // The body has room for as many species as a report may have, with the longest names.
@@ -90,13 +91,41 @@ data Report is Json, Row {
   received_at: Moment,
 }
 
+// A report can be a megabyte, so few are read at a time.
+const page_size = 25
+
+fn page_of_reports(
+  edit tx: Tx,
+  site_id: Int,
+  range: Range,
+  wanted: db.PageRequest,
+) -> Page<Report> {
+  tx.page<Report>(reports_in(site_id, range), "night, trap_id", wanted)
+}
+
 fn list_reports(
   _: Member,
   edit tx: Tx,
   site_id: Int,
   range: Range,
-  paging: owned.Wanted<25>,
+  paging: owned.Wanted<page_size>,
 ) -> Page<Report> {
-  site = sites.find(edit tx, site_id)
-  tx.page<Report>(reports_in(site.id.value, range), "night, trap_id", paging.page())
+  _ = sites.find(edit tx, site_id)
+  page_of_reports(edit tx, site_id, range, paging.page())
+}
+
+// Adds up all of a site's reports in the range. `tx` has to be a snapshot, so that the pages agree.
+pub fn survey_of(edit tx: Tx, site_id: Int, range: Range) -> Survey {
+  var survey = Survey(), wanted = db.PageRequest { limit: page_size }
+  loop {
+    page = page_of_reports(edit tx, site_id, range, wanted)
+    for report in page.items {
+      outcome = Outcome.of(report.counts?.value, report.failure)
+        else panic("the constraint counts_or_failure allows just one of them")
+      survey.add(report.night, outcome)
+    }
+
+    if page.next is none { return survey }
+    wanted.after = page.next
+  }
 }
