@@ -7,4 +7,7 @@ limits src/main.stet
 
   // One file says which rows a statement can reach. Plain SQL can reach any (stet doc POSTGRES).
   only src/access may use server/tables
+
+  // Reports are written in one place, which also ends the site's cached results.
+  only src/reports may use src/access.own_reports
   nobody may use db.unchecked

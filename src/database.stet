@@ -1,5 +1,6 @@
 // The tables.
 import server/api_keys_sql
+import server/cached
 import server/db
 import server/idempotency_sql
 import server/members_sql
@@ -49,5 +50,6 @@ pub Migrations is db.Schema {
           constraint counts_or_failure check ((counts is null) <> (failure is null)))
         """,
     ),
+    cached.create_table,
   ]
 }

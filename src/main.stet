@@ -44,6 +44,7 @@ fn main() {
   // So each rule about rows has to be kept by a constraint or a lock.
   var opened = db.open_from_settings(db.all_read_committed())
   opened.migrate<database.Migrations>()
+  opened.track_changes()  // for the cache in results.stet
 
   with Db = opened, session.Sessions = session_sql.in_db() {
     members.add_admin_from_env("ADMIN_NAME", "ADMIN_PASSWORD", access.accounts, Int(Role.admin))

@@ -1,7 +1,9 @@
+import json
 import keys { FakeKeys }
+import sql
 import tasks
 import server/db { Schema }
-import server/scenarios { TestClient, anonymous, as_user }
+import server/scenarios { TestClient, anonymous, as_user, becomes_true, wait }
 import server/test_db
 import ./helpers {
   add_controller, add_member, add_site, add_trap, ask_for_key, dead_bulb, log_in, named, new_member,
@@ -299,5 +301,89 @@ test "each report is counted once, even where a page ends in the middle of a nig
     found = root.get("{site}/richness")
     expect (found.int_at("nights"), found.int_at("individuals")) == (26, 52)
     expect root.get("{site}/richness?from=2026-06-02").int_at("individuals") == 50
+  })
+}
+
+// ## The cache, races and faults
+
+fn individuals(member: TestClient, site: Str) -> Int {
+  member.get("{site}/richness").int_at("individuals")
+}
+
+fn catch_of(moths: Int) -> Text {
+  json.object().object("counts", json.object().put("a", moths)).finish()
+}
+
+// Sends a statement straight to the database, so that the server doesn't know of it.
+fn behind_the_servers_back(statement: sql.Statement) {
+  with db.Pool = db.new_pool(), db.Db = test_db.of_scene() {
+    db.transaction(tx => tx.execute(statement))
+  }
+}
+
+test "results are kept until their own site gets an upload" {
+  with_trap((root, site, trap) => {
+    elsewhere = add_controller(root, add_site(root, "Wicken"), "North")
+    upload(trap, "2026-06-01", catch_of(1))
+    expect individuals(root, site) == 1
+
+    // The results only show this change once they're worked out again.
+    behind_the_servers_back(db.unchecked(`update report set counts = '{"a": 100}'`))
+    upload(elsewhere, "2026-06-01", catch_of(7))
+    wait(25h)
+    expect individuals(root, site) == 1 and individuals(root, "/sites/2") == 7
+
+    upload(trap, "2026-06-02", catch_of(1))
+    expect individuals(root, site) == 101
+  })
+}
+
+test "the database refuses a report with both counts and a failure, or neither" {
+  with_trap((_, _, trap) => {
+    upload(trap, "2026-06-01", dead_bulb)
+    expect behind_the_servers_back(db.unchecked(`update report set counts = '{}'`)) fails _
+    expect behind_the_servers_back(db.unchecked("update report set failure = null")) fails _
+  })
+}
+
+test "of several uploads for one night at once, just one is kept" {
+  with_trap((root, site, trap) => {
+    simulate(only: [], () => {
+      _ = tasks.map_index(4, i => upload(trap, "2026-06-01", catch_of(1 << i)))
+    })
+
+    expect individuals(root, site) is 1 | 2 | 4 | 8
+  })
+}
+
+test "results that are asked for after an upload include it, while other traps upload and read" {
+  with_trap((root, site, north) => {
+    traps = [north, add_controller(root, site, "South"), add_controller(root, site, "East")]
+    simulate(only: [], () => {
+      _ = tasks.map_index(traps.size, i => {
+        _ = individuals(root, site)
+        upload(traps[i], "2026-06-01", catch_of(1 << i))
+        expect (individuals(root, site) & (1 << i)) != 0
+      })
+    })
+
+    expect individuals(root, site) == 7
+  })
+}
+
+test "whatever fails during an upload, the results match what's stored, and a retry counts once" {
+  set_time_limit(120s)
+  with_trap((root, site, trap) => {
+    upload(trap, "2026-06-01", catch_of(1))
+    expect individuals(root, site) == 1
+
+    reply = simulate(() => trap.put("/nights/2026-06-01", catch_of(2)))
+    expect becomes_true(5m, () => root.get("{site}/reports").end is :status(200))
+    stored = root.get("{site}/reports").int_at("items.0.counts.a")
+    expect stored == 2 or (stored == 1 and reply.end is not :status(204))
+    expect individuals(root, site) == stored
+
+    upload(trap, "2026-06-01", catch_of(2))
+    expect individuals(root, site) == 2
   })
 }

@@ -9,6 +9,7 @@ import server/owned
 import server/verbs { Verbs }
 import ./access { Controller, Member, Reports }
 import ./outcomes { Counts, Outcome }
+import ./results
 import ./sites
 import ./survey { Survey }
 
@@ -62,6 +63,9 @@ fn save(edit tx: Tx, controller: Controller, night: Date, outcome: Outcome) {
     on conflict (site_id, night, trap_id) do update
     set counts = excluded.counts, failure = excluded.failure, received_at = excluded.received_at
     """)
+
+  // A failure changes the results too, if it replaces counts.
+  results.forget(edit tx, controller.site_id)
 }
 
 // ## Reading
