@@ -1,3 +1,4 @@
+import csv
 import json
 import keys { FakeKeys }
 import sql
@@ -301,6 +302,50 @@ test "each report is counted once, even where a page ends in the middle of a nig
     found = root.get("{site}/richness")
     expect (found.int_at("nights"), found.int_at("individuals")) == (26, 52)
     expect root.get("{site}/richness?from=2026-06-02").int_at("individuals") == 50
+  })
+}
+
+// ## Spreadsheets
+
+// Returns a download's rows, each with | between its cells.
+fn sheet_at(member: TestClient, path: Str) -> List<Text> {
+  reply = member.get(path)
+  expect reply.header("content-type") == "text/csv; charset=utf-8"
+  expect reply.header("content-disposition").starts_with("attachment")
+  csv.rows(reply.body, ',').map(row => row.join("|"))
+}
+
+test "a member downloads the curve and the estimate" {
+  with_trap((_, site, trap) => {
+    upload_four_nights(trap)
+    rae = add_member("rae", "researcher")
+    expect sheet_at(rae, "{site}/curve.csv") == [
+      "site|night|nights|trap_nights|individuals|species",
+      "Wytham|2026-06-01|1|1|6|3",
+      "Wytham|2026-06-03|2|2|6|3",
+      "Wytham|2026-06-04|3|3|10|5",
+    ]
+    expect sheet_at(rae, "{site}/curve.csv?from=2026-06-04")[1..] == ["Wytham|2026-06-04|1|1|4|4"]
+
+    [headings, values] = sheet_at(rae, "{site}/estimate.csv?to=2026-06-30") else panic("two rows")
+    expect headings.starts_with("site|from|to|nights|trap_nights|individuals|observed_species|")
+    expect headings.ends_with("|observed_species|singletons|doubletons|chao1|lower_95|upper_95")
+    expect values == "Wytham||2026-06-30|3|3|10|5|3|1|6.50|5.15|20.08"
+
+    for name in ["curve.csv", "estimate.csv"] {
+      for other in [trap, anonymous()] { expect other.get("{site}/{name}").status() == 401 }
+      expect rae.get("/sites/99/{name}").status() == 404
+    }
+  })
+}
+
+test "a missing estimate is blank, and a site's name can't run as a formula" {
+  with_server(() => {
+    root = log_in("root")
+    site = add_site(root, `=SUM(1,"2")`)
+    upload(add_controller(root, site, "North"), "2026-06-01", `{"counts": {}}`)
+    expect sheet_at(root, "{site}/estimate.csv")[1] == `'=SUM(1,"2")|||1|1|0|0|0|0|||`
+    expect sheet_at(root, "{site}/curve.csv")[1] == `'=SUM(1,"2")|2026-06-01|1|1|0|0`
   })
 }
 

@@ -1,8 +1,10 @@
 // The routes that give a site's curve and estimate for a range of nights.
+import csv
 import json { Json }
 import server/cached
 import server/db { Tx }
 import server/http
+import server/sheets
 import server/verbs { Verbs }
 import ./access { Member }
 import ./reports { Range }
@@ -11,10 +13,62 @@ import ./survey { Richness }
 
 pub fn add_routes(edit router: http.Router<Text>) {
   router.query("GET /sites/:site_id/richness", show_richness)
+  router.query("GET /sites/:site_id/curve.csv", download_curve)
+  router.query("GET /sites/:site_id/estimate.csv", download_estimate)
 }
 
 fn show_richness(_: Member, edit tx: Tx, site_id: Int, range: Range) -> Richness {
   richness_of(edit tx, sites.find(edit tx, site_id), range)
+}
+
+// ## Spreadsheets
+// Each row names its site, so that several sites' sheets can be stacked.
+
+fn download_curve(_: Member, edit tx: Tx, site_id: Int, range: Range) -> http.Response {
+  site = sites.find(edit tx, site_id)
+  var sheet = csv.Writer.for_people(',', [:words])
+  sheet.write_row(["site", "night", "nights", "trap_nights", "individuals", "species"])
+  for index, point in richness_of(edit tx, site, range).curve {
+    sheet.write_row([
+      site.name,
+      "{point.night}",
+      "{index + 1}",
+      "{point.trap_nights}",
+      "{point.individuals}",
+      "{point.species}",
+    ])
+  }
+
+  sheets.download("site-{site_id}-curve.csv", sheet)
+}
+
+fn download_estimate(_: Member, edit tx: Tx, site_id: Int, range: Range) -> http.Response {
+  site = sites.find(edit tx, site_id)
+  found = richness_of(edit tx, site, range)
+  columns: List<(Text, Text)> = [
+    ("site", site.name),
+    ("from", cell(range.from)),
+    ("to", cell(range.to)),
+    ("nights", "{found.nights}"),
+    ("trap_nights", "{found.trap_nights}"),
+    ("individuals", "{found.individuals}"),
+    ("observed_species", "{found.observed_species}"),
+    ("singletons", "{found.singletons}"),
+    ("doubletons", "{found.doubletons}"),
+    ("chao1", cell(found.chao1?.estimate)),
+    ("lower_95", cell(found.chao1?.lower_95)),
+    ("upper_95", cell(found.chao1?.upper_95)),
+  ]
+
+  var sheet = csv.Writer.for_people(',', [:words])
+  sheet.write_row(columns.map(((heading, _)) => heading))
+  sheet.write_row(columns.map(((_, value)) => value))
+  sheets.download("site-{site_id}-estimate.csv", sheet)
+}
+
+// A missing value is an empty cell, which a spreadsheet leaves out of an average, unlike a 0.
+fn cell<T: Shown>(value: T?) -> Text {
+  if value is some(shown) { "{shown}" } else { "" }
 }
 
 // ## The cache
