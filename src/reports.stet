@@ -14,12 +14,16 @@ import ./sites
 import ./survey { Survey }
 
 pub fn add_routes(edit router: http.Router<Text>) {
-  // The body has room for as many species as a report may have, with the longest names.
-  router.with(http.Options { ..access.for_controllers, max_body: 2 << 20 }, group => {
+  // The body has room for as many species as a report may have, with the longest names, even if
+  // JSON's escapes make those three times as long.
+  router.with(http.Options { ..access.for_controllers, max_body: 4 << 20, cpu: 1s }, group => {
     group.change("PUT /nights/:night", upload)
   })
 
-  router.query("GET /sites/:site_id/reports", list_reports)
+  // A page of the largest reports is 25 MB, which takes about a third of a second.
+  router.with(http.Options { cpu: 2s }, group => {
+    group.query("GET /sites/:site_id/reports", list_reports)
+  })
 }
 
 // ## Uploading

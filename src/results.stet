@@ -12,9 +12,13 @@ import ./sites { Site }
 import ./survey { Richness }
 
 pub fn add_routes(edit router: http.Router<Text>) {
-  router.query("GET /sites/:site_id/richness", show_richness)
-  router.query("GET /sites/:site_id/curve.csv", download_curve)
-  router.query("GET /sites/:site_id/estimate.csv", download_estimate)
+  // Many years of reports take seconds to add up. With a time limit of their own, several such
+  // requests can run at once, and the limit on CPU time is for each page of reports.
+  router.with(http.Options { time_limit: 120s, cpu: 2s }, group => {
+    group.query("GET /sites/:site_id/richness", show_richness)
+    group.query("GET /sites/:site_id/curve.csv", download_curve)
+    group.query("GET /sites/:site_id/estimate.csv", download_estimate)
+  })
 }
 
 fn show_richness(_: Member, edit tx: Tx, site_id: Int, range: Range) -> Richness {

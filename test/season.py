@@ -124,11 +124,19 @@ def check_largest_reports(root):
     site, [key] = add_site(root, "Danum Valley", 1)
     reports = {}
     for n in range(30):
-        counts = {f"{number + 100 * n:x>200}": 1_000_000_000 for number in range(5_000)}
+        # Each name is 200 bytes, and json.dumps writes each é as six.
+        counts = {"é" * 98 + f"{number + 100 * n:04}": 1_000_000_000 for number in range(5_000)}
         reports[night(n), 0] = {"counts": counts}
         call(key, "PUT", f"/nights/{night(n)}", {"counts": counts})
     check_results(root, site, reports)
     assert len(call(root, "GET", f"{site}/reports?limit=25")["items"]) == 25
+
+    # Each of these ranges is new, so all are worked out at once.
+    def count_nights(n):
+        return call(root, "GET", f"{site}/richness?to={night(30 + n)}")["nights"]
+
+    with ThreadPoolExecutor(20) as pool:
+        assert list(pool.map(count_nights, range(20))) == [30] * 20
 
 
 try:
