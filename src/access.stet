@@ -15,8 +15,10 @@ import server/verbs
 // ## Callers
 
 // In order of rank, since the library knows a role by its number. A researcher reads results, an
-// ecologist also sets up sites and traps, and an admin also decides who is a member.
-pub type Role = researcher | ecologist | admin
+// ecologist also sets up sites and traps, and an admin also decides who is a member. The owner
+// is the admin that's named in the settings, and outranks the others so as to be able to remove
+// them.
+pub type Role = researcher | ecologist | admin | owner
 pub Role is Json
 
 pub type Member = http.SignedIn<Text>

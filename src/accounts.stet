@@ -51,7 +51,8 @@ fn change_password(caller: Member, request: Request, form: NewPassword) -> Respo
   })
 }
 
-data NewMember is Json { name: Text, password: Text, role: Role }
+type GivenRole = Role where it != :owner, "must be researcher, ecologist or admin"
+data NewMember is Json { name: Text, password: Text, role: GivenRole }
 
 data HashedMember { name: Text, hash: members.PasswordHash, role: Role }
 

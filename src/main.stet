@@ -47,7 +47,7 @@ fn main() {
   opened.track_changes()  // for the cache in results.stet
 
   with Db = opened, session.Sessions = session_sql.in_db() {
-    members.add_admin_from_env("ADMIN_NAME", "ADMIN_PASSWORD", access.accounts, Int(Role.admin))
+    members.add_admin_from_env("ADMIN_NAME", "ADMIN_PASSWORD", access.accounts, Int(Role.owner))
     cores.each(config.core_count(port), _ => {
       http.serve(host, port, http_config, access.sign_in, http.json_errors, add_routes)
     })

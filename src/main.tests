@@ -54,7 +54,7 @@ test "a researcher reads, an ecologist adds sites, and only an admin manages mem
   })
 }
 
-test "a member who is removed loses access at once, and an admin can't be removed" {
+test "a member who is removed loses access at once, and the owner can't be removed" {
   with_server(() => {
     (rae, root) = (add_member("rae", "researcher"), log_in("root"))
     id_of_rae = try_log_in("rae", password_of("rae")).text_at("id")
@@ -65,6 +65,19 @@ test "a member who is removed loses access at once, and an admin can't be remove
     expect root.delete("/members/{id_of_rae}").status() == 404
     expect rae.get("/sites").status() == 401
     expect try_log_in("rae", password_of("rae")).status() == 401
+  })
+}
+
+test "the owner can remove an admin, but another admin can't" {
+  with_server(() => {
+    (ada, al, root) = (add_member("ada", "admin"), add_member("al", "admin"), log_in("root"))
+    expect root.post("/members", new_member("pal", "owner")).status() == 400
+    expect ada.post("/members", new_member("pal", "ecologist")).status() == 201
+
+    id_of_al = try_log_in("al", password_of("al")).text_at("id")
+    expect ada.delete("/members/{id_of_al}").status() == 403
+    expect root.delete("/members/{id_of_al}").status() == 204
+    expect al.get("/members").status() == 401
   })
 }
 
