@@ -13,3 +13,21 @@
 4. A second upload for the same trap and night replaces the first, and is never added to it.
 5. Once an upload has been accepted, nobody is shown results from before it.
 6. A controller's key uploads for its own trap and does nothing else, and only the project's members see the data.
+
+## Other rules
+- A failure report replaces a night's counts, and counts replace a failure. The upload that arrives last is kept, and there's no other way to delete a report.
+- An upload with both counts and a failure, or neither, is refused.
+- A night has to be from 1900 until tomorrow in UTC.
+- Species' names are matched and stored in lower case with single spaces. They aren't checked against a taxonomy, so a synonym or a misspelling is another species.
+- An upload is refused whole if it lists a species twice, or if a name is blank or has an invisible character.
+- A species with a count of 0 is stored, but wasn't observed.
+- A report can have 5,000 species, with names of 200 bytes and a billion moths of each. A failure's reason is any text of 1 to 1,000 characters.
+- If no moth was caught in the range, there's no estimate: `chao1` is null, and its cells in the spreadsheet are empty.
+- The interval is Chao's log-normal one. That's undefined with fewer than two singletons, and it then runs from the number observed up to Chao's bound for that case.
+- A range that ends before it begins is refused.
+- Results are kept in memory, so they're worked out again after a restart, or if they were evicted to make room. A report that's changed directly in the database doesn't end them.
+- A range gets 507 if its distinct species' names fill a request's 256 MiB, which takes over 500,000 of them.
+- A trap stays at its site. One that's moved is added again at the new site, with a new key.
+- A trap's key goes on working after the member who made it is removed.
+- Names are 1 to 100 characters. A site's is unique, and a trap's is unique at its site.
+- To change a member's role or replace a forgotten password, an admin removes the member and adds them again. Only the owner can remove an admin, and an owner can't be removed. Starting the server with a new `ADMIN_NAME` adds another owner.
