@@ -1,9 +1,26 @@
 // Steps that the scenes share. A scene runs the real server beside an empty database, on a
 // simulated network and clock that starts on 2027-03-01.
 import json
+import server/db { Schema }
 import server/scenarios { Reply, TestClient, anonymous, as_user }
+import server/test_db
+import ./database
+import ./main
 
-pub const admin_settings: List<Text> = ["ADMIN_NAME=root", "ADMIN_PASSWORD=root's password"]
+const admin_settings: List<Text> = ["ADMIN_NAME=root", "ADMIN_PASSWORD=root's password"]
+
+pub fn with_server(scene: fn()) {
+  test_db.run(main.main, database.Migrations.steps, settings: admin_settings, scene)
+}
+
+// Runs a scene with the first admin, the path of a site and the controller of its one trap.
+pub fn with_trap(scene: fn(TestClient, Str, TestClient)) {
+  with_server(() => {
+    root = log_in("root")
+    site = add_site(root, "Wytham")
+    scene(root, site, add_controller(root, site, "North"))
+  })
+}
 
 pub fn password_of(name: Str) -> Text { "{name}'s password" }
 

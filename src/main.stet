@@ -21,6 +21,11 @@ import ./sites
 import ./traps
 
 fn add_routes(edit router: http.Router<Text>) {
+  // **Every route needs a session or a key,** apart from the login and the health check.
+  claim before http.Router.adds(_, route, _) {
+    route.entry is :credential | :staff or route.text is "POST /login" | "GET /healthz"
+  }
+
   accounts.add_routes(edit router)
   sites.add_routes(edit router)
   traps.add_routes(edit router)
@@ -29,7 +34,7 @@ fn add_routes(edit router: http.Router<Text>) {
   router.health("/healthz", () => true)
 }
 
-fn main() {
+pub fn main() {
   system.private_file_modes()
   account.reserve_hash_memory()
   session.bearer_only()

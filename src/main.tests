@@ -8,17 +8,13 @@ import server/scenarios { TestClient, anonymous, as_user, becomes_true, wait }
 import server/test_db
 import ./helpers {
   add_controller, add_member, add_site, add_trap, ask_for_key, dead_bulb, log_in, named, new_member,
-  password_of, try_log_in, upload, with_key,
+  password_of, try_log_in, upload, with_key, with_server, with_trap,
 }
 
 with scenarios
 
 // The test database accepts any client, so its password is empty.
 with Keys, KeyChecks = FakeKeys.with_keys([("DATABASE_URL", "".bytes)])
-
-fn with_server(scene: fn()) {
-  test_db.run(main, database.Migrations.steps, settings: helpers.admin_settings, scene)
-}
 
 // ## Sites
 
@@ -146,15 +142,6 @@ test "a trap has one key, even if several are made at once, until that's revoked
 }
 
 // ## Uploads
-
-// Runs a scene with the first admin, the path of a site and the controller of its one trap.
-fn with_trap(scene: fn(TestClient, Str, TestClient)) {
-  with_server(() => {
-    root = log_in("root")
-    site = add_site(root, "Wytham")
-    scene(root, site, add_controller(root, site, "North"))
-  })
-}
 
 test "a second upload for a night replaces the first, whichever kind each is" {
   with_trap((root, site, trap) => {
