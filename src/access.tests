@@ -1,8 +1,12 @@
 // Rule 6, for every route that the server has, including those that are added later.
 import keys { FakeKeys }
+import server/access_test { Customer }
 import server/scenarios { TestClient, anonymous, as_user, fill_in_path, served_routes }
+import server/test_db
+import server/two_worlds
 import ./helpers {
-  add_controller, add_member, add_site, add_trap, log_in, password_of, try_log_in, with_server,
+  add_controller, add_member, add_site, add_trap, ask_for_key, dead_bulb, log_in, named,
+  password_of, try_log_in, upload, with_key, with_server,
 }
 
 with scenarios
@@ -91,4 +95,63 @@ test "each route lets in the callers that it's for, and turns away all others" {
       }
     }
   })
+}
+
+// ## What those who are let in can see and change
+
+test "a stranger or another trap can't tell what a trap reported" {
+  set_time_limit(5m)
+  two_worlds.run(with_server, worlds => {
+    root = log_in("root")
+    site = add_site(root, "Wytham")
+    (north, south) = (add_controller(root, site, "North"), add_controller(root, site, "South"))
+    _ = worlds.secretly(owner: root, outsiders: [anonymous(), south], () => {
+      north.put("/nights/2026-06-01", `{"counts": {"Acherontia atropos": 1}}`)
+    })
+
+    upload(south, "2026-06-01", dead_bulb)
+  })
+}
+
+test "a stranger or a trap can't tell that there's another site" {
+  set_time_limit(5m)
+  two_worlds.run(with_server, worlds => {
+    root = log_in("root")
+    trap = add_controller(root, add_site(root, "Wytham"), "North")
+    _ = worlds.secretly(owner: root, outsiders: [anonymous(), trap], () => {
+      root.post("/sites", named("Wicken"))
+    })
+  })
+}
+
+// The library's searches set up two customers. Here each is a site with a team, in one project.
+fn set_up_team(name: Str) -> Customer {
+  root = log_in("root")
+  site = add_site(root, "{name} wood")
+  trap = add_trap(root, site, "{name} ride")
+  controller = with_key(ask_for_key(root, trap, password_of("root")))
+  upload(controller, "2026-06-01", json.object().put("failure", "{name} in the funnel").finish())
+  upload(controller, "2026-06-02", `{"counts": {"a": 1, "b": 1, "c": 2}}`)
+  upload(add_controller(root, site, "{name} glade"), "2026-06-01", `{"counts": {"a": 1}}`)
+
+  admin = add_member("{name}-admin", "admin")
+  ecologist = add_member("{name}-ecologist", "ecologist")
+  researcher = add_member("{name}-researcher", "researcher")
+  trap_id = controller.get("/trap").int_at("id")
+  Customer {
+    people: [admin, ecologist, researcher, controller],
+    never_changes: [
+      ([admin, ecologist, researcher], "select * from report"),
+      ([controller], "select * from report where trap_id <> {trap_id}"),
+      ([researcher, controller], "select * from site"),
+      ([researcher, controller], "select * from trap"),
+      ([researcher, controller], "select id, holder from st_key"),
+    ],
+    never_sees: [([controller], "select name from site")],
+  }
+}
+
+test "by any route, only a trap's own key changes its reports, and a researcher changes nothing" {
+  set_time_limit(5m)
+  access_test.run(with_server, set_up_team, [:shared("/*")], read_rows: test_db.rows)
 }
