@@ -1,5 +1,6 @@
 // Steps that the scenes share. A scene runs the real server beside an empty database, on a
 // simulated network and clock that starts on 2027-03-01.
+import csv
 import json
 import server/db { Schema }
 import server/scenarios { Reply, TestClient, anonymous, as_user }
@@ -72,3 +73,19 @@ pub fn upload(controller: TestClient, night: Str, body: Str) {
 }
 
 pub const dead_bulb: Str = `{"failure": "dead bulb"}`
+
+pub fn individuals(member: TestClient, site: Str) -> Int {
+  member.get("{site}/richness").int_at("individuals")
+}
+
+pub fn catch_of(moths: Int) -> Text {
+  json.object().object("counts", json.object().put("a", moths)).finish()
+}
+
+// Returns a download's rows, each with | between its cells.
+pub fn sheet_at(member: TestClient, path: Str) -> List<Text> {
+  reply = member.get(path)
+  expect reply.header("content-type") == "text/csv; charset=utf-8"
+  expect reply.header("content-disposition").starts_with("attachment")
+  csv.rows(reply.body, ',').map(row => row.join("|"))
+}

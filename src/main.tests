@@ -1,14 +1,13 @@
-import csv
-import json
 import keys { FakeKeys }
 import sql
 import tasks
 import server/db { Schema }
-import server/scenarios { TestClient, anonymous, as_user, becomes_true, wait }
+import server/scenarios { TestClient, anonymous, as_user, becomes_true, move_clock, wait }
 import server/test_db
 import ./helpers {
-  add_controller, add_member, add_site, add_trap, ask_for_key, dead_bulb, log_in, named, new_member,
-  password_of, try_log_in, upload, with_key, with_server, with_trap,
+  add_controller, add_member, add_site, add_trap, ask_for_key, catch_of, dead_bulb, individuals,
+  log_in, named, new_member, password_of, sheet_at, try_log_in, upload, with_key, with_server,
+  with_trap,
 }
 
 with scenarios
@@ -160,6 +159,16 @@ test "a second upload for a night replaces the first, whichever kind each is" {
   })
 }
 
+test "a report has the time of its latest upload, even if that says the same as the last" {
+  with_trap((root, site, trap) => {
+    for body in [catch_of(1), catch_of(1), dead_bulb, dead_bulb, catch_of(2)] {
+      move_clock(1h)
+      upload(trap, "2026-06-01", body)
+      expect root.get("{site}/reports").is_time_near("items.0.received_at", 0s)
+    }
+  })
+}
+
 test "an upload that's unclear is refused, and leaves the last one alone" {
   with_trap((root, site, trap) => {
     upload(trap, "2026-06-01", dead_bulb)
@@ -307,14 +316,6 @@ test "each report is counted once, even where a page ends in the middle of a nig
 
 // ## Spreadsheets
 
-// Returns a download's rows, each with | between its cells.
-fn sheet_at(member: TestClient, path: Str) -> List<Text> {
-  reply = member.get(path)
-  expect reply.header("content-type") == "text/csv; charset=utf-8"
-  expect reply.header("content-disposition").starts_with("attachment")
-  csv.rows(reply.body, ',').map(row => row.join("|"))
-}
-
 test "a member downloads the curve and the estimate" {
   with_trap((_, site, trap) => {
     upload_four_nights(trap)
@@ -339,6 +340,20 @@ test "a member downloads the curve and the estimate" {
   })
 }
 
+test "the sheets count a shared night once, and leave out a trap that failed on it" {
+  with_trap((root, site, north) => {
+    south = add_controller(root, site, "South")
+    for trap in [north, south] { upload(trap, "2026-06-01", catch_of(2)) }
+    upload(north, "2026-06-02", dead_bulb)
+    upload(south, "2026-06-02", `{"counts": {"b": 1}}`)
+    for trap in [north, south] { upload(trap, "2026-06-03", dead_bulb) }
+
+    expect sheet_at(root, "{site}/curve.csv")[1..]
+      == ["Wytham|2026-06-01|1|2|4|1", "Wytham|2026-06-02|2|3|5|2"]
+    expect sheet_at(root, "{site}/estimate.csv")[1].starts_with("Wytham|||2|3|5|2|1|0|2.00|")
+  })
+}
+
 test "a missing estimate is blank, and a site's name can't run as a formula" {
   with_server(() => {
     root = log_in("root")
@@ -350,14 +365,6 @@ test "a missing estimate is blank, and a site's name can't run as a formula" {
 }
 
 // ## The cache, races and faults
-
-fn individuals(member: TestClient, site: Str) -> Int {
-  member.get("{site}/richness").int_at("individuals")
-}
-
-fn catch_of(moths: Int) -> Text {
-  json.object().object("counts", json.object().put("a", moths)).finish()
-}
 
 // Sends a statement straight to the database, so that the server doesn't know of it.
 fn behind_the_servers_back(statement: sql.Statement) {
