@@ -1,0 +1,154 @@
+// The whole server against a plain model, which keeps each trap's latest report for each night, and
+// works out every figure from scratch.
+import keys { FakeKeys }
+import server/scenarios { TestClient, kill, start }
+import ./chao1
+import ./helpers { add_controller, add_site, dead_bulb, log_in, sheet_at, upload, with_server }
+
+with scenarios
+with Keys, KeyChecks = FakeKeys.with_keys([("DATABASE_URL", "".bytes)])
+
+// There are few of each, so that traps share nights, uploads replace each other, ranges are asked
+// for again and rare species are common.
+type Day = Int where 1 <= it <= 3
+type Moth = a | b | c | d | e
+type Moths = List<Moth> where it.size <= 5
+
+table Trap | site_id: Int {
+  north    | 1
+  south    | 1
+  far      | 2
+}
+
+// `moths` has an entry for each moth that was caught, and is none if the trap failed.
+type Sent { trap: Trap, day: Day, moths: Moths? }
+
+fn night_of(day: Int) -> Text { "2026-06-0{day}" }
+
+fn Sent.body(self) -> Text {
+  moths = @moths else return dead_bulb
+  var counts = json.object()
+  for kind in Moth.all {
+    counts = counts.put(kind.name, moths.count(moth => moth == kind))
+  }
+
+  json.object().object("counts", counts).finish()
+}
+
+type Question { site_id: Int, from: Day?, to: Day? }
+
+fn Question.path(self, route: Str) -> Text {
+  "/sites/{@site_id}/{route}?from={night_or_blank(@from)}&to={night_or_blank(@to)}"
+}
+
+fn night_or_blank(day: Day?) -> Text { day.map(given => night_of(given)) else "" }
+
+// Returns the curve's rows and the estimate's, from the night or the range onward.
+fn expected_rows(latest: [Sent], question: Question) -> (List<Text>, Text) {
+  worked = latest.filter(sent => {
+    sent.moths is not none
+      and sent.trap.site_id == question.site_id
+      and (question.from else 1) <= sent.day <= (question.to else 3)
+  })
+
+  days = Set.of(worked.map(sent => Int(sent.day))).keys().sorted()
+  curve =
+    days.map(day => "{night_of(day)}|{running_totals(worked.filter(sent => sent.day <= day))}")
+
+  // Only this part isn't the model's own. chao1.stet's claims and tests cover it.
+  moths = moths_in(worked)
+  totals = Set.of(moths).map(kind => moths.count(moth => moth == kind))
+  (f1, f2) = (totals.count(total => total == 1), totals.count(total => total == 2))
+  (curve, "{running_totals(worked)}|{f1}|{f2}|{cells_of(chao1.estimate(totals))}")
+}
+
+// Returns the numbers of nights, trap-nights, individuals and species.
+fn running_totals(worked: [Sent]) -> Text {
+  moths = moths_in(worked)
+  "{Set.of(worked.map(sent => sent.day)).size}|{worked.size}|{moths.size}|{Set.of(moths).size}"
+}
+
+fn moths_in(worked: [Sent]) -> List<Moth> { worked.flat_map(sent => sent.moths else []) }
+
+fn cells_of(estimate: chao1.Estimate?) -> Text {
+  found = estimate else return "||"
+  "{found.estimate}|{found.lower_95}|{found.upper_95}"
+}
+
+fn check_answers(member: TestClient, latest: [Sent], question: Question) {
+  (curve, estimate) = expected_rows(latest, question)
+
+  site = "Site {question.site_id}"
+  range = "{night_or_blank(question.from)}|{night_or_blank(question.to)}"
+  expect sheet_at(member, question.path("curve.csv"))[1..] == curve.map(row => "{site}|{row}")
+  expect sheet_at(member, question.path("estimate.csv"))[1..] == ["{site}|{range}|{estimate}"]
+
+  found = json.decode<Richness>(member.get(question.path("richness")).body)
+  expect found.curve.size == curve.size
+  for index, point in found.curve {
+    expect curve[index]
+      == "{point.night}|{index + 1}|{point.trap_nights}|{point.individuals}|{point.species}"
+  }
+
+  counts = [
+    found.nights,
+    found.trap_nights,
+    found.individuals,
+    found.observed_species,
+    found.singletons,
+    found.doubletons,
+  ]
+  expect "{counts.map(count => "{count}").join("|")}|{cells_of(found.chao1)}" == estimate
+}
+
+const questions: List<Question> = [
+  Question { site_id: 1, from: none, to: none },
+  Question { site_id: 1, from: 2, to: none },
+  Question { site_id: 1, from: none, to: 2 },
+  Question { site_id: 1, from: 2, to: 2 },
+  Question { site_id: 2, from: none, to: none },
+]
+
+// Sends the uploads, and asks each question after each of them, so that there's always a cached
+// answer that may have gone stale.
+fn check_season(uploads: [Sent]) {
+  with_server(() => {
+    root = log_in("root")
+    for id in 1..=2 { _ = add_site(root, "Site {id}") }
+    traps = Trap.all.map(trap => add_controller(root, "/sites/{trap.site_id}", trap.name))
+
+    var latest = List<Sent>()
+    for sent in uploads {
+      upload(traps[Int(sent.trap)], night_of(sent.day), sent.body())
+      latest.retain(earlier => (earlier.trap, earlier.day) != (sent.trap, sent.day))
+      latest.push(sent)
+      for question in questions { check_answers(root, latest, question) }
+    }
+
+    kill()
+    start([])
+    for question in questions { check_answers(root, latest, question) }
+  })
+}
+
+type Uploads = List<Sent> where it.size <= 10
+
+test "the JSON and both sheets agree with a plain model" (uploads: Uploads) {
+  set_time_limit(120s)
+  check_season(uploads)
+}
+
+test "so they do where each kind of report replaces each other kind, beside another trap's" {
+  check_season([
+    Sent { trap: :south, day: 2, moths: [:a, :b] },
+    Sent { trap: :north, day: 2, moths: [:a, :c, :d] },
+    Sent { trap: :north, day: 2, moths: [:c, :c, :e] },
+    Sent { trap: :north, day: 3, moths: [] },
+    Sent { trap: :north, day: 2, moths: none },
+    Sent { trap: :north, day: 2, moths: none },
+    Sent { trap: :far, day: 2, moths: [:a] },
+    Sent { trap: :south, day: 1, moths: [:d] },
+    Sent { trap: :south, day: 2, moths: none },
+    Sent { trap: :north, day: 2, moths: [:e] },
+  ])
+}
