@@ -20,6 +20,7 @@ pub fn estimate(totals: [Int]) -> Estimate? {
 
   // **Never below what was seen.**
   claim if result is some(found) { found.estimate.units >= 100 * totals.size }
+  claim if result is some(found) { found.lower_95.units >= 100 * totals.size }
 
   if totals.is_empty() { return none }
 
@@ -51,8 +52,13 @@ pub spec fn is_chao1(hundredths: Int, totals: [Int]) -> Bool {
 
 const z_95 = 1.96
 
+// The prover can't follow `exp`, so this is checked as the program runs.
+type Factor = F64 where it >= 1.0
+
 // Returns the interval for the number of unseen species, which Chao (1987) takes to be log-normal.
 fn log_normal_bounds(observed: F64, f1: F64, f2: F64) -> (F64, F64) {
+  claim if 2.0 <= f1 <= 1e17 and 0.0 <= f2 <= 1e17 { result.0 >= 0.0 }
+
   unseen = f1 * (f1 - 1.0) / (2.0 * (f2 + 1.0))
   last_term = if f2 > 0.0 {
     f1.powi(2) * f2 * (f1 - 1.0).powi(2) / (4.0 * (f2 + 1.0).powi(4))
@@ -61,7 +67,7 @@ fn log_normal_bounds(observed: F64, f1: F64, f2: F64) -> (F64, F64) {
   }
 
   variance = unseen + f1 * (2.0 * f1 - 1.0).powi(2) / (4.0 * (f2 + 1.0).powi(2)) + last_term
-  factor = (z_95 * (variance / unseen.powi(2)).log1p().sqrt()).exp()
+  factor: Factor = (z_95 * (variance / unseen.powi(2)).log1p().sqrt()).exp()
   (unseen / factor, unseen * factor)
 }
 
@@ -84,5 +90,7 @@ fn most_unseen_without_singletons(totals: [Int]) -> F64 {
 }
 
 fn rounded(species: F64) -> Species {
+  claim if species >= 0.0 { result.units >= 0 }
+
   Species.from_float(species, :half_up) else panic("the variance is positive, so a bound is finite")
 }

@@ -11,6 +11,7 @@ pub data Point { night: Date, trap_nights: Int, individuals: Int, species: Int }
 pub type Survey { totals: Map<Text, Int> = Map(), curve: List<Point> = [] }
   claim every _, total in @totals { total >= 1 }
   claim is_rising(@curve) and end_of(@curve) == @totals.size
+  claim individuals_of(@curve) == @totals.values().sum()
 
 pub fn Survey.new() -> Survey {
   claim result.totals.is_empty() and result.curve.is_empty()
@@ -35,6 +36,12 @@ pub fn Survey.add(edit self, night: Date, outcome: Outcome) {
   // **A trap that worked gives its night a point,** whether or not it caught anything.
   claim if outcome is :counts(_) { ends_with_night(@curve, old @curve, night) }
 
+  // **It adds one trap-night, and its moths,** to that point.
+  claim if outcome is :counts(counts) {
+    trap_nights_of(@curve) == trap_nights_of(old @curve) + 1
+      and individuals_of(@curve) == individuals_of(old @curve) + counts.values().sum()
+  }
+
   :counts(counts) = outcome else return
 
   var point = Point { night, trap_nights: 0, individuals: 0, species: 0 }
@@ -51,6 +58,16 @@ pub fn Survey.add(edit self, night: Date, outcome: Outcome) {
 }
 
 fn add_counts(edit totals: Map<Text, Int>, counts: Counts) {
+  proved require every _, total in totals { total >= 1 }
+  claim every _, total in totals { total >= 1 }
+  claim every species: Text {
+    (totals.get(species) else 0)
+      == ((old totals).get(species) else 0) + (counts.get(species) else 0)
+  }
+
+  claim totals.values().sum() == (old totals).values().sum() + counts.values().sum()
+  claim totals.size >= (old totals).size
+
   for species, count in counts {
     if count > 0 { totals.get_or_insert(species, 0) += count }
   }
@@ -73,11 +90,16 @@ pub Richness is Json { writes_null = true }
 pub fn Survey.richness(self) -> Richness {
   claim result.curve == @curve and result.nights == @curve.size
   claim result.observed_species == @totals.size
+  claim result.trap_nights == trap_nights_of(@curve)
+  claim result.individuals == @totals.values().sum()
+  claim result.singletons == @totals.values().count(total => total == 1)
+  claim result.doubletons == @totals.values().count(total => total == 2)
   claim (result.chao1 is none) == @totals.is_empty()
   claim if result.chao1 is some(found) { chao1.is_chao1(found.estimate.units, @totals.values()) }
 
-  // **The estimate is never below the number of species observed.**
+  // **The estimate is never below the number of species observed,** and nor is its interval.
   claim if result.chao1 is some(found) { found.estimate.units >= 100 * result.observed_species }
+  claim if result.chao1 is some(found) { found.lower_95.units >= 100 * result.observed_species }
 
   // **The curve never decreases, and ends at the number of species observed.**
   claim is_rising(result.curve) and end_of(result.curve) == result.observed_species
@@ -103,6 +125,8 @@ spec fn is_rising(curve: [Point]) -> Bool {
 }
 
 spec fn end_of(curve: [Point]) -> Int { curve.last()?.species else 0 }
+spec fn trap_nights_of(curve: [Point]) -> Int { curve.last()?.trap_nights else 0 }
+spec fn individuals_of(curve: [Point]) -> Int { curve.last()?.individuals else 0 }
 
 // The last point is for `night`, and the points of earlier nights are as they were.
 spec fn ends_with_night(curve: [Point], before: [Point], night: Date) -> Bool {
