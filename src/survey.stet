@@ -7,14 +7,37 @@ import ./outcomes { Counts, Outcome }
 // The running totals at the end of a night on which at least one trap worked.
 pub data Point { night: Date, trap_nights: Int, individuals: Int, species: Int }
 
-// `totals` has the number of moths of each species that has been caught.
-pub type Survey { totals: Map<Text, Int> = Map(), curve: List<Point> = [] }
+// What one trap caught on a night when it worked.
+pub data Catch { night: Date, counts: Counts }
+
+// `totals` has the number of moths of each species that has been caught. `catches` is all that has
+// been added, which only proofs see.
+pub type Survey {
+  totals: Map<Text, Int> = Map(),
+  curve: List<Point> = [],
+  pub readonly catches: ProofOnly<List<Catch>> = proof_only([]),
+}
   claim every _, total in @totals { total >= 1 }
   claim is_rising(@curve) and end_of(@curve) == @totals.size
   claim individuals_of(@curve) == @totals.values().sum()
 
+  // **The totals and every point are those of the catches,** however many there have been.
+  claim every species: Text { (@totals.get(species) else 0) == moths_of(species, @catches) }
+  claim every point in @curve { is_total_of(point, up_to(point.night, @catches)) }
+
+  // **The curve has a point for each night with a catch, and for no other.**
+  claim every caught in @catches {
+    any point in @curve { point.night == caught.night }
+  }
+  claim every point in @curve {
+    any caught in @catches { point.night == caught.night }
+  }
+
+  claim every caught in @catches { @curve.last() is some(last) and caught.night <= last.night }
+  claim SpecSet.of(@totals.keys()) == species_in(@catches)
+
 pub fn Survey.new() -> Survey {
-  claim result.totals.is_empty() and result.curve.is_empty()
+  claim result.totals.is_empty() and result.curve.is_empty() and result.catches.is_empty()
 
   Survey {}
 }
@@ -26,6 +49,10 @@ pub fn Survey.add(edit self, night: Date, outcome: Outcome) {
   claim if outcome is :failure(_) { identical(self, old self) }
 
   // **Each moth is counted once.**
+  claim if outcome is :counts(counts) {
+    identical(@catches, old @catches + [Catch { night, counts }])
+  }
+
   claim if outcome is :counts(counts) {
     every species: Text {
       (@totals.get(species) else 0)
@@ -43,6 +70,9 @@ pub fn Survey.add(edit self, night: Date, outcome: Outcome) {
   }
 
   :counts(counts) = outcome else return
+  prove if @curve.last() is some(last) { is_total_of(last, @catches) } by {
+    filter_all(@catches, caught => caught.night <= @curve[@curve.size - 1].night)
+  }
 
   var point = Point { night, trap_nights: 0, individuals: 0, species: 0 }
   if @curve.last() is some(last) {
@@ -50,11 +80,19 @@ pub fn Survey.add(edit self, night: Date, outcome: Outcome) {
     if last.night == night { _ = @curve.pop() }
   }
 
+  prove point.trap_nights == @catches.size
+  prove point.individuals == @catches.sum(caught => caught.counts.values().sum())
   add_counts(edit @totals, counts)
   point.trap_nights += 1
   point.individuals += counts.values().sum()
   point.species = @totals.size
   @curve.push(point)
+
+  proof later_catch(@catches, Catch { night, counts }, old @curve)
+  @catches = proof_only(@catches + [Catch { night, counts }])
+  prove SpecSet.of(@totals.keys()) == species_in(@catches)
+  proof as_many_as_keys(@totals, species_in(@catches))
+  prove is_total_of(point, up_to(night, @catches))
 }
 
 fn add_counts(edit totals: Map<Text, Int>, counts: Counts) {
@@ -67,6 +105,7 @@ fn add_counts(edit totals: Map<Text, Int>, counts: Counts) {
 
   claim totals.values().sum() == (old totals).values().sum() + counts.values().sum()
   claim totals.size >= (old totals).size
+  claim SpecSet.of(totals.keys()) == SpecSet.of((old totals).keys()).union(species_caught(counts))
 
   for species, count in counts {
     if count > 0 { totals.get_or_insert(species, 0) += count }
@@ -90,7 +129,7 @@ pub Richness is Json { writes_null = true }
 pub fn Survey.richness(self) -> Richness {
   claim result.curve == @curve and result.nights == @curve.size
   claim result.observed_species == @totals.size
-  claim result.trap_nights == trap_nights_of(@curve)
+  claim result.trap_nights == @catches.size
   claim result.individuals == @totals.values().sum()
   claim result.singletons == @totals.values().count(total => total == 1)
   claim result.doubletons == @totals.values().count(total => total == 2)
@@ -103,6 +142,10 @@ pub fn Survey.richness(self) -> Richness {
 
   // **The curve never decreases, and ends at the number of species observed.**
   claim is_rising(result.curve) and end_of(result.curve) == result.observed_species
+
+  proof if @curve.last() is some(last) {
+    filter_all(@catches, caught => caught.night <= last.night)
+  }
 
   totals = @totals.values()
   Richness {
@@ -134,4 +177,46 @@ spec fn ends_with_night(curve: [Point], before: [Point], night: Date) -> Bool {
   curve.size == earlier.size + 1
     and curve[..earlier.size] == earlier
     and curve[earlier.size].night == night
+}
+
+spec fn up_to(night: Date, catches: [Catch]) -> [Catch] {
+  catches.filter(caught => caught.night <= night)
+}
+
+spec fn is_total_of(point: Point, catches: [Catch]) -> Bool {
+  point.trap_nights == catches.size
+    and point.individuals == catches.sum(caught => caught.counts.values().sum())
+    and point.species == species_in(catches).size()
+}
+
+spec fn moths_of(species: Text, catches: [Catch]) -> Int {
+  catches.sum(caught => caught.counts.get(species) else 0)
+}
+
+spec fn species_in(catches: [Catch]) -> SpecSet<Text> {
+  last = catches.last() else return SpecSet<Text>()
+  species_in(catches[..catches.size - 1]).union(species_caught(last.counts))
+}
+
+spec fn species_caught(counts: Counts) -> SpecSet<Text> {
+  SpecSet.of(counts.keys()).filter(species => (counts.get(species) else 0) > 0)
+}
+
+// A catch that's no earlier than the others leaves the earlier nights' points as they were.
+proof fn later_catch(catches: [Catch], added: Catch, curve: [Point]) {
+  require every caught in catches { caught.night <= added.night }
+  claim identical(up_to(added.night, catches + [added]), catches + [added])
+  claim every point in curve {
+    if point.night < added.night {
+      identical(up_to(point.night, catches + [added]), up_to(point.night, catches))
+    }
+  }
+}
+
+proof fn as_many_as_keys(totals: Map<Text, Int>, species: SpecSet<Text>) {
+  require SpecSet.of(totals.keys()) == species
+  claim totals.size == species.size()
+
+  pigeonhole(totals.keys(), key => key, species.keys())
+  pigeonhole(species.keys(), key => key, totals.keys())
 }
