@@ -214,6 +214,8 @@ test "reports are listed by site, in a range that includes both of its ends" {
 
     listed = root.get("{site}/reports?from=2026-06-02&to=2026-06-03")
     expect listed.int_at("items.size") == 2 and listed.text_at("items.0.night") == "2026-06-02"
+    expect listed.json_at("items.1")
+      .starts_with(`{"night":"2026-06-03","trap_id":1,"failure":"dead bulb","received_at":`)
     expect root.get("{site}/reports?from=0001-01-01&to=9999-12-31").int_at("items.size") == 4
     expect root.get("{site}/reports?from=0000-01-01").contains("year 1 or later")
     expect root.get("{site}/reports?from=2026-06-03&to=2026-06-02").status() == 400

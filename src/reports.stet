@@ -11,7 +11,7 @@ import ./access { Controller, Member, Reports }
 import ./outcomes { Counts, Outcome }
 import ./results
 import ./sites
-import ./survey { Survey }
+import ./survey { Catch, Survey }
 
 pub fn add_routes(edit router: http.Router<Text>) {
   // The body has room for as many species as a report may have, with the longest names, even if
@@ -91,12 +91,19 @@ fn reports_in(site_id: Int, range: Range) -> sql.Rows<Reports> {
   rows
 }
 
-data Report is Json, Row {
+data Report is Row {
+  site_id: Int = 0,
   night: Date,
   trap_id: Int,
   counts: json.AsText<Counts>?,
   failure: Text?,
   received_at: Moment,
+}
+
+Report is Json { skip site_id }
+
+fn Report.is_in(self, site_id: Int, range: Range) -> Bool {
+  @site_id == site_id and (range.from else @night) <= @night <= (range.to else @night)
 }
 
 // A report can be a megabyte, so few are read at a time.
@@ -108,7 +115,14 @@ fn page_of_reports(
   range: Range,
   wanted: db.PageRequest,
 ) -> Page<Report> {
-  tx.page<Report>(reports_in(site_id, range), "night, trap_id", wanted)
+  page = tx.page<Report>(reports_in(site_id, range), "night, trap_id", wanted)
+
+  // A proof can't see what a statement returns, so that's checked.
+  if not page.items.all(report => report.is_in(site_id, range)) {
+    panic("the statement only finds the site's reports in the range")
+  }
+
+  page
 }
 
 fn list_reports(
@@ -124,10 +138,34 @@ fn list_reports(
 
 // Adds up all of a site's reports in the range. `tx` has to be a snapshot, so that the pages agree.
 pub fn survey_of(edit tx: Tx, site_id: Int, range: Range) -> Survey {
+  // **It reads the pages for this site and range, in turn, from the first to the last.**
+  claim before page_of_reports(_, site, nights, wanted) {
+    site == site_id and nights == range and is_next_page(wanted.after)
+  }
+
+  claim if succeeds { last page_of_reports returned page and page.next is none }
+
+  // **Each of their reports that has counts is added once,** and nothing else is.
+  claim if succeeds { identical(result.catches, catches_in(reports_read())) }
+
   var survey = Survey(), wanted = db.PageRequest { limit: page_size }
+  var previous: (Date, Int)? = none
   loop {
+    invariant is_next_page(wanted.after)
+    invariant identical(survey.catches, catches_in(reports_read()))
+
+    spec earlier = survey.catches
     page = page_of_reports(edit tx, site_id, range, wanted)
-    for report in page.items {
+    for done, report in page.items {
+      invariant identical(survey.catches, earlier + catches_in(page.items[..done]))
+
+      key = (report.night, report.trap_id)
+      if previous is some(last) and key <= last {
+        panic("the pages have each report once, in order")
+      }
+
+      previous = key
+
       outcome = Outcome.of(report.counts?.value, report.failure)
         else panic("the constraint counts_or_failure allows just one of them")
       survey.add(report.night, outcome)
@@ -136,4 +174,26 @@ pub fn survey_of(edit tx: Tx, site_id: Int, range: Range) -> Survey {
     if page.next is none { return survey }
     wanted.after = page.next
   }
+}
+
+spec fn is_next_page(after: Text?) -> Bool {
+  if page_of_reports called {
+    after is not none and last page_of_reports returned page and page.next == after
+  } else {
+    after is none
+  }
+}
+
+spec fn reports_read() -> [Report] {
+  page_of_reports.calls.flat_map(call => if call.result is some(page) { page.items } else { [] })
+}
+
+spec fn catches_in(reports: [Report]) -> [Catch] {
+  reports.flat_map(report => {
+    if report.counts is some(stored) {
+      [Catch { night: report.night, counts: stored.value }]
+    } else {
+      []
+    }
+  })
 }

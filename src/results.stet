@@ -86,12 +86,25 @@ RichnessIn is cached.Question<Text> {
   ends_at_changes = false  // The library only tracks changes to a member's or a tenant's rows.
 
   fn answer(self, owner: Text, edit tx: Tx) -> Richness {
+    // **An entry holds the results of its own site and range.**
+    claim before reports.survey_of(_, site_id, range) {
+      owner.to_int() == some(site_id) and range == @range
+    }
+
+    claim if succeeds {
+      last reports.survey_of returned survey and result == survey.richness()
+    }
+
     site_id = owner.to_int() else panic("an entry's owner is a site's id")
     reports.survey_of(edit tx, site_id, @range).richness()
   }
 }
 
 fn richness_of(edit tx: Tx, site: Site, range: Range) -> Richness {
+  claim before cached.get<RichnessIn, Text>(_, owner, question) {
+    owner == "{site.id.value}" and question.range == range
+  }
+
   cached.get(edit tx, "{site.id.value}", RichnessIn { range })
 }
 
