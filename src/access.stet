@@ -40,6 +40,11 @@ pub const for_controllers = http.Options { caller_kinds: ["device"] }
 pub check Controller { pub readonly trap_id: Int, pub readonly site_id: Int }
 
 pub fn admit_controller(edit tx: Tx, caller: http.SignedIn<Text>) -> Controller {
+  // **The trap is the key's own, and the key is locked.**
+  claim if succeeds {
+    last api_keys_sql.lock_device returned device and device.to_int() == some(result.trap_id)
+  }
+
   trap_id = trap_id_of(api_keys_sql.lock_device(edit tx, caller))
   site_id = tx.one<Int>("select site_id from {traps()} where id = {trap_id}")
     else panic("a trap is never deleted")

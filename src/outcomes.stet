@@ -33,6 +33,9 @@ pub type BadCounts = too_many_species | bad_name | repeated
 // Returns the counts under their standard names. Two spellings of one species would otherwise be
 // two rare species, which is just what raises the estimate.
 pub fn with_standard_names(sent: Counts) -> Counts {
+  // **No count is lost, changed or merged with another.**
+  claim if succeeds { is_renaming(result, sent) }
+
   if sent.size > max_species { fail BadCounts.too_many_species }
 
   var counts = Counts()
@@ -43,6 +46,13 @@ pub fn with_standard_names(sent: Counts) -> Counts {
   }
 
   counts
+}
+
+// Whether `counts` has each of the counts that were sent under its standard name, and no others.
+pub spec fn is_renaming(counts: Counts, sent: Counts) -> Bool {
+  counts.size == sent.size and counts.values() == sent.values() and every name, count in sent {
+    standard_name(name) is some(species) and counts.get(species) == some(count)
+  }
 }
 
 // Returns the name in lower case, with one space between its words. Returns none if it's too long

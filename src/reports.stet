@@ -32,6 +32,15 @@ type Reason = Text where 1 <= it.char_count() <= 1_000
 data Upload is Json { counts: Counts?, failure: Reason? }
 
 fn upload(caller: SignedIn<Text>, edit tx: Tx, night: Date, sent: Upload) {
+  // **What's saved is what was sent,** for that night and the key's own trap, and nothing earlier
+  // goes into it.
+  claim before save(_, controller, saved_night, outcome) {
+    is_admitted(controller) and saved_night == night and is_what_was_sent(outcome, sent)
+  }
+
+  // **An upload is only accepted once it's saved.**
+  claim if succeeds { save returned _ }
+
   controller = access.admit_controller(edit tx, caller)
   if not is_possible_night(night, time.date(Clock.now())) {
     fail error.bad_request("A night can't be in the future, or before 1900.")
@@ -40,6 +49,18 @@ fn upload(caller: SignedIn<Text>, edit tx: Tx, night: Date, sent: Upload) {
   outcome = Outcome.of(sent.counts.map(counts => standardized(counts)), sent.failure)
     else fail error.bad_request("Send either counts or a failure.")
   save(edit tx, controller, night, outcome)
+}
+
+spec fn is_admitted(controller: Controller) -> Bool {
+  any access.admit_controller returned admitted { identical(admitted, controller) }
+}
+
+spec fn is_what_was_sent(outcome: Outcome, sent: Upload) -> Bool {
+  match outcome {
+    :counts(counts) =>
+      sent.failure is none and sent.counts is some(given) and outcomes.is_renaming(counts, given)
+    :failure(reason) => sent.counts is none and sent.failure is some(given) and given == reason
+  }
 }
 
 // `today` is in UTC, and a trap's own date may be a day ahead of that.
@@ -59,17 +80,31 @@ fn standardized(counts: Counts) -> Counts {
 }
 
 fn save(edit tx: Tx, controller: Controller, night: Date, outcome: Outcome) {
+  // **The site's cached results end with the same commit.**
+  claim if succeeds { results.forget(site_id: controller.site_id) called }
+
   counts: json.AsText<Counts>? = if outcome is :counts(caught) { json.AsText(caught) } else { none }
   failure: Text? = if outcome is :failure(reason) { reason } else { none }
-  tx.must_change("""
+  stored = tx.execute_one<Report>("""
     insert into {access.own_reports(controller)} (site_id, night, trap_id, counts, failure, received_at)
     values ({controller.site_id}, {night}, {controller.trap_id}, {counts}, {failure}, now())
     on conflict (site_id, night, trap_id) do update
     set counts = excluded.counts, failure = excluded.failure, received_at = excluded.received_at
+    returning *
     """)
+
+  // A proof can't see what a statement does, so that's checked. A panic rolls the upload back.
+  if not (stored is some(report) and report.is_just(controller, night, outcome)) {
+    panic("an upload replaces the trap's report for the night")
+  }
 
   // A failure changes the results too, if it replaces counts.
   results.forget(edit tx, controller.site_id)
+}
+
+fn Report.is_just(self, controller: Controller, night: Date, outcome: Outcome) -> Bool {
+  (@site_id, @trap_id, @night) == (controller.site_id, controller.trap_id, night)
+    and Outcome.of(@counts?.value, @failure) == some(outcome)
 }
 
 // ## Reading

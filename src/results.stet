@@ -109,4 +109,8 @@ fn richness_of(edit tx: Tx, site: Site, range: Range) -> Richness {
 }
 
 // Ends the site's cached results on every copy of the server, when `tx` commits.
-pub fn forget(edit tx: Tx, site_id: Int) { cached.forget<RichnessIn, Text>(edit tx, "{site_id}") }
+pub fn forget(edit tx: Tx, site_id: Int) {
+  claim cached.forget<RichnessIn, Text>(owner: "{site_id}") called
+
+  cached.forget<RichnessIn, Text>(edit tx, "{site_id}")
+}
