@@ -2,6 +2,7 @@
 // simulated network and clock that starts on 2027-03-01.
 import csv
 import json
+import sql
 import server/db { Schema }
 import server/scenarios { Reply, TestClient, anonymous, as_user }
 import server/test_db
@@ -88,4 +89,11 @@ pub fn sheet_at(member: TestClient, path: Str) -> List<Text> {
   expect reply.header("content-type") == "text/csv; charset=utf-8"
   expect reply.header("content-disposition").starts_with("attachment")
   csv.rows(reply.body, ',').map(row => row.join("|"))
+}
+
+// Sends a statement straight to the database, so that the server doesn't know of it.
+pub fn behind_the_servers_back(statement: sql.Statement) {
+  with db.Pool = db.new_pool(), db.Db = test_db.of_scene() {
+    db.transaction(tx => tx.execute(statement))
+  }
 }

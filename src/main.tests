@@ -1,13 +1,11 @@
 import keys { FakeKeys }
-import sql
 import tasks
 import server/db { Schema }
 import server/scenarios { TestClient, anonymous, as_user, becomes_true, move_clock, wait }
-import server/test_db
 import ./helpers {
-  add_controller, add_member, add_site, add_trap, ask_for_key, catch_of, dead_bulb, individuals,
-  log_in, named, new_member, password_of, sheet_at, try_log_in, upload, with_key, with_server,
-  with_trap,
+  add_controller, add_member, add_site, add_trap, ask_for_key, behind_the_servers_back, catch_of,
+  dead_bulb, individuals, log_in, named, new_member, password_of, sheet_at, try_log_in, upload,
+  with_key, with_server, with_trap,
 }
 
 with scenarios
@@ -367,13 +365,6 @@ test "a missing estimate is blank, and a site's name can't run as a formula" {
 }
 
 // ## The cache, races and faults
-
-// Sends a statement straight to the database, so that the server doesn't know of it.
-fn behind_the_servers_back(statement: sql.Statement) {
-  with db.Pool = db.new_pool(), db.Db = test_db.of_scene() {
-    db.transaction(tx => tx.execute(statement))
-  }
-}
 
 test "results are kept until their own site gets an upload" {
   with_trap((root, site, trap) => {

@@ -1,0 +1,117 @@
+// Requests that overlap. Each of the database's replies takes a while here, so a request is a
+// series of steps, and a sweep starts another request before, between and after each of them.
+import keys { FakeKeys }
+import tasks
+import server/db
+import server/scenarios { TestClient, set_peer, wait }
+import server/test_db
+import ./helpers {
+  add_controller, ask_for_key, behind_the_servers_back, catch_of, individuals, password_of, upload,
+  with_key, with_trap,
+}
+
+with scenarios
+with Keys, KeyChecks = FakeKeys.with_keys([("DATABASE_URL", "".bytes)])
+
+const round_trip = 200ms
+
+// Runs both at once. The second starts `lag` half round trips after the first, or if that's
+// negative, before it.
+fn staggered<A: Owned, B: Owned>(
+  lag: Int,
+  first: concurrent fn() -> A,
+  second: concurrent fn() -> B,
+) -> (A, B) {
+  tasks.all(
+    () => {
+      wait(round_trip / 2 * max(-lag, 0))
+      first()
+    },
+    () => {
+      wait(round_trip / 2 * max(lag, 0))
+      second()
+    },
+  )
+}
+
+// ## An upload and a read
+
+test "wherever an upload falls in a long read, the reads that follow it include it" {
+  set_time_limit(120s)
+  with_trap((root, site, trap) => {
+    // These have no moths, and make the read last for five pages.
+    behind_the_servers_back(db.unchecked("""
+      insert into report (site_id, night, trap_id, counts, received_at)
+      select 1, date '2026-06-01' + n, 1, '\{}', now() from generate_series(1, 110) n
+      """))
+    set_peer("sql", :slow(round_trip))
+
+    var overlapping = Set<Int>()
+    for lag in -10..=20 {
+      // This ends the last round's results, so the first read has to work them out.
+      upload(trap, "2026-06-01", catch_of(1))
+
+      (during, after) = staggered(
+        lag,
+        () => individuals(root, site),
+        () => {
+          upload(trap, "2026-06-01", catch_of(2))
+          individuals(root, site)
+        },
+      )
+
+      expect (lag, after, individuals(root, site)) == (lag, 2, 2)
+      overlapping.add(during)
+    }
+
+    // The sweep was wide enough for each of them to come first.
+    expect overlapping == Set.of([1, 2])
+  })
+}
+
+// ## An upload and the end of its key
+
+// This takes no time, since it doesn't go over the scene's slow network.
+fn stored_reports() -> List<Text> {
+  test_db.read_rows().filter(row => row.table == "report").map(row => row.value)
+}
+
+type Ending = revoked | replaced
+
+// Returns the reports as they are when that's answered.
+fn end_key(root: TestClient, ending: Ending) -> List<Text> {
+  match ending {
+    :revoked => expect root.delete("/traps/1/key").status() == 204
+    :replaced => expect ask_for_key(root, "/traps/1", password_of("root")).status() == 201
+  }
+
+  stored_reports()
+}
+
+test "wherever a key ends during an upload, nothing is saved after that's been answered" {
+  set_time_limit(120s)
+  ending = each(Ending.all)
+  with_trap((root, site, _) => {
+    var statuses = Set<Int>()
+    for lag in -20..=12 {
+      set_peer("sql", :ok)
+      trap = with_key(ask_for_key(root, "/traps/1", password_of("root")))
+      upload(trap, "2026-06-01", catch_of(1))
+      before = stored_reports()
+
+      set_peer("sql", :slow(round_trip))
+      (reply, by_then) = staggered(
+        lag,
+        () => trap.put("/nights/2026-06-01", catch_of(2)),
+        () => end_key(root, ending),
+      )
+
+      expect (lag, stored_reports()) == (lag, by_then)
+      expect (lag, reply.status(), by_then == before, individuals(root, site)) is (_, 204, false, 2)
+        | (_, 401, true, 1)
+      statuses.add(reply.status())
+    }
+
+    expect statuses == Set.of([204, 401])
+  })
+}
