@@ -1,13 +1,14 @@
 // Requests that overlap. Each of the database's replies takes a while here, so a request is a
 // series of steps, and a sweep starts another request before, between and after each of them.
+import concurrency_check { Call, Timing }
 import keys { FakeKeys }
 import tasks
 import server/db
 import server/scenarios { TestClient, set_peer, wait }
 import server/test_db
 import ./helpers {
-  add_controller, ask_for_key, behind_the_servers_back, catch_of, individuals, password_of, upload,
-  with_key, with_trap,
+  add_controller, ask_for_key, behind_the_servers_back, catch_of, dead_bulb, individuals,
+  password_of, upload, with_key, with_trap,
 }
 
 with scenarios
@@ -113,5 +114,79 @@ test "wherever a key ends during an upload, nothing is saved after that's been a
     }
 
     expect statuses == Set.of([204, 401])
+  })
+}
+
+// ## Several callers
+
+type Trap = north | south
+type Step = send(Trap) | send_failure(Trap) | ask | revoke(Trap)
+
+// A caller pauses for that many half round trips before each step.
+type Pause = Int where 0 <= it <= 5
+type Turns = List<(Pause, Step)> where 1 <= it.size <= 5
+
+// Each upload has its own power of two for `moths`, so a total says just which ones are in it.
+type Request { step: Step, moths: Int }
+
+// These have an item for each trap.
+type Model { moths: [Int; 2] = [0; 2], has_key: [Bool; 2] = [true; 2] }
+
+// Takes the step, and returns the total that it should show, or its status.
+fn Model.answer(edit self, request: Request) -> Int {
+  match request.step {
+    :send(trap) | :send_failure(trap) => {
+      if not @has_key[Int(trap)] { return 401 }
+      @moths[Int(trap)] = if request.step is :send(_) { request.moths } else { 0 }
+      204
+    }
+    :ask => @moths.sum()
+    :revoke(trap) => {
+      @has_key[Int(trap)] = false
+      204
+    }
+  }
+}
+
+fn servers_answer(root: TestClient, traps: [TestClient], request: Request) -> Int {
+  match request.step {
+    :send(trap) => traps[Int(trap)].put("/nights/2026-06-01", catch_of(request.moths)).status()
+    :send_failure(trap) => traps[Int(trap)].put("/nights/2026-06-01", dead_bulb).status()
+    :ask => individuals(root, "/sites/1")
+    :revoke(trap) => root.delete("/traps/{Int(trap) + 1}/key").status()
+  }
+}
+
+fn recorded(root: TestClient, traps: [TestClient], request: Request) -> Call<Request, Int> {
+  call = concurrency_check.call(request, Timing {}, sent => servers_answer(root, traps, sent))
+  expect call.result is not none
+  call
+}
+
+test "uploads, reads and revocations that overlap act as if they came one at a time" (
+  callers: [Turns; 3],
+) {
+  set_time_limit(120s)
+  with_trap((root, site, north) => {
+    traps = [north, add_controller(root, site, "South")]
+    set_peer("sql", :slow(round_trip))
+
+    var calls = tasks.map_index(callers.size, caller => {
+      var made = List<Call<Request, Int>>()
+      for turn, (pause, step) in callers[caller] {
+        wait(round_trip / 2 * pause)
+        made.push(recorded(root, traps, Request { step, moths: 1 << (5 * caller + turn) }))
+      }
+
+      made
+    })
+
+    calls.push([recorded(root, traps, Request { step: :ask, moths: 0 })])
+    violation = concurrency_check.find_violation(
+      Model {},
+      concurrency_check.merge(calls),
+      (model, call) => { call.result == some(model.answer(call.request)) },
+    )
+    expect violation is none
   })
 }
