@@ -1,6 +1,7 @@
 #!/usr/bin/env python3
 # Runs a long season through two copies of the built server, which share a database, and compares
-# their results with a plain count. It then sends the largest reports that are allowed.
+# their results with a plain count. It then races uploads against reads, and sends the largest
+# reports that are allowed.
 import collections
 import csv
 import datetime
@@ -120,6 +121,26 @@ def check_season(root):
     check_results(root, site, reports)
 
 
+def check_races(root):
+    """Each trap keeps replacing its night at one server, and asks the other for the results."""
+    traps, rounds = 4, 200
+    site, keys = add_site(root, "Wicken", traps)
+
+    # A trap counts in its own unit, so that each is one digit of the total, in base 201.
+    def unit(trap):
+        return (rounds + 1) ** trap
+
+    def upload_and_ask(trap):
+        for n in range(1, rounds + 1):
+            counts = {f"species {copy}": unit(trap) for copy in range(n)}
+            call(keys[trap], "PUT", f"/nights/{night(0)}", {"counts": counts}, PORTS[n % 2])
+            total = call(root, "GET", f"{site}/richness", port=PORTS[(n + 1) % 2])["individuals"]
+            assert total // unit(trap) % (rounds + 1) == n, (trap, n, total)
+
+    with ThreadPoolExecutor(traps) as pool:
+        list(pool.map(upload_and_ask, range(traps)))
+
+
 def check_largest_reports(root):
     site, [key] = add_site(root, "Danum Valley", 1)
     reports = {}
@@ -144,6 +165,7 @@ try:
         start(port)
     root = call(None, "POST", "/login", {"name": "root", "password": PASSWORD})["token"]
     check_season(root)
+    check_races(root)
     check_largest_reports(root)
 finally:
     for server in servers:
