@@ -20,17 +20,17 @@ import ./results
 import ./sites
 import ./traps
 
+// **Every route needs a session or a key,** apart from the login and the health check.
+claim before http.Router.adds(_, route, _) {
+  route.entry is :credential | :staff or route.text is "POST /login" | "GET /healthz"
+}
+
 // **A report is only written by an upload.** A new function that writes has to be listed here.
 claim never uses Db.write except [reports.save, sites.add_site, traps.add_trap]
 claim never uses access.own_reports except [reports.save]
 claim never uses reports.save except [reports.upload]
 
 fn add_routes(edit router: http.Router<Text>) {
-  // **Every route needs a session or a key,** apart from the login and the health check.
-  claim before http.Router.adds(_, route, _) {
-    route.entry is :credential | :staff or route.text is "POST /login" | "GET /healthz"
-  }
-
   accounts.add_routes(edit router)
   sites.add_routes(edit router)
   traps.add_routes(edit router)

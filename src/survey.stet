@@ -7,7 +7,7 @@ import ./outcomes { Counts, Outcome }
 // The running totals at the end of a night on which at least one trap worked.
 pub data Point { night: Date, trap_nights: Int, individuals: Int, species: Int }
 
-// What one trap caught on a night when it worked.
+// What one trap caught on a night when it worked, which may be nothing.
 pub data Catch { night: Date, counts: Counts }
 
 // `totals` has the number of moths of each species that has been caught. `catches` is all that has
@@ -25,10 +25,11 @@ pub type Survey {
   claim every species: Text { (@totals.get(species) else 0) == moths_of(species, @catches) }
   claim every point in @curve { is_total_of(point, up_to(point.night, @catches)) }
 
-  // **The curve has a point for each night with a catch, and for no other.**
+  // **The curve has a point for each night on which a trap worked, and for no other.**
   claim every caught in @catches {
     any point in @curve { point.night == caught.night }
   }
+
   claim every point in @curve {
     any caught in @catches { point.night == caught.night }
   }
@@ -143,10 +144,6 @@ pub fn Survey.richness(self) -> Richness {
   // **The curve never decreases, and ends at the number of species observed.**
   claim is_rising(result.curve) and end_of(result.curve) == result.observed_species
 
-  proof if @curve.last() is some(last) {
-    filter_all(@catches, caught => caught.night <= last.night)
-  }
-
   totals = @totals.values()
   Richness {
     nights: @curve.size,
@@ -159,6 +156,8 @@ pub fn Survey.richness(self) -> Richness {
     curve: @curve,
   }
 }
+
+// ## The claims' terms
 
 // Each point is for a later night than the one before it, and has no fewer species.
 spec fn is_rising(curve: [Point]) -> Bool {
@@ -202,6 +201,8 @@ spec fn species_caught(counts: Counts) -> SpecSet<Text> {
   SpecSet.of(counts.keys()).filter(species => (counts.get(species) else 0) > 0)
 }
 
+// ## Lemmas
+
 // A catch that's no earlier than the others leaves the earlier nights' points as they were.
 proof fn later_catch(catches: [Catch], added: Catch, curve: [Point]) {
   require every caught in catches { caught.night <= added.night }
@@ -216,7 +217,4 @@ proof fn later_catch(catches: [Catch], added: Catch, curve: [Point]) {
 proof fn as_many_as_keys(totals: Map<Text, Int>, species: SpecSet<Text>) {
   require SpecSet.of(totals.keys()) == species
   claim totals.size == species.size()
-
-  pigeonhole(totals.keys(), key => key, species.keys())
-  pigeonhole(species.keys(), key => key, totals.keys())
 }
