@@ -5,6 +5,7 @@
 - **What if one of a site's traps fails while another works?** The night counts once, with the catch of the traps that worked. The failed trap adds nothing, not even to `trap_nights`.
 - **Which accumulation curve?** The collector's curve, in date order, with a point for each night. It isn't smoothed by rarefaction.
 - **Which bias-corrected Chao1?** `S + f1(f1 - 1) / (2(f2 + 1))`, with a 95% interval. Some programs multiply the second term by `(n - 1) / n`, and so give slightly less for a small catch.
+- **May a key ask which trap it's for?** Rule 6 says that it does nothing but upload, yet `GET /trap` shows a key its own trap's name, id and site's id. It shows no counts, and nothing of another trap.
 
 ## Rules that must always hold
 1. A failed night adds nothing to any estimate, to any point on the curve or to the count of nights. It's never read as a night with no catch.
