@@ -9,7 +9,7 @@ import server/test_db
 import ./database
 import ./main
 
-const admin_settings: List<Text> = ["ADMIN_NAME=root", "ADMIN_PASSWORD=root's password"]
+pub const admin_settings: List<Text> = ["ADMIN_NAME=root", "ADMIN_PASSWORD=root's password"]
 
 pub fn with_server(scene: fn()) {
   test_db.run(main.main, database.Migrations.steps, settings: admin_settings, scene)

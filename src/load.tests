@@ -3,8 +3,14 @@
 import keys { FakeKeys }
 import tasks
 import server/db
-import server/scenarios { set_peer, wait }
-import ./helpers { behind_the_servers_back, catch_of, with_trap }
+import server/scenarios { Reply, TestClient, fill_in_path, served_routes, set_peer, wait }
+import server/test_db
+import ./database
+import ./helpers {
+  add_controller, add_member, add_site, add_trap, admin_settings, behind_the_servers_back, catch_of,
+  log_in, password_of, try_log_in, upload, with_trap,
+}
+import ./main
 
 with scenarios
 with Keys, KeyChecks = FakeKeys.with_keys([("DATABASE_URL", "".bytes)])
@@ -34,5 +40,93 @@ test "an upload is accepted while a member asks for many long ranges" {
     )
 
     expect status == 204
+  })
+}
+
+// ## A crowd at any route
+
+// Has each of the members ask for that many ranges at once, and returns the replies.
+fn while_crowded(
+  members: [TestClient],
+  ranges: Int,
+  path: Str,
+  meanwhile: concurrent fn(),
+) -> List<Reply> {
+  (replies, _) = tasks.all(
+    () => tasks.map_index(members.size * ranges, n => {
+      members[n % members.size].with_timeout(3m).get("{path}{range(n)}")
+    }),
+    () => {
+      wait(5s)
+      meanwhile()
+    },
+  )
+
+  replies
+}
+
+// Returns the request's status, which mustn't have had to wait for a range to be added up.
+fn promptly(request: fn() -> Reply) -> Int {
+  started = Clock.monotonic()
+  status = request().status()
+  expect Clock.monotonic() - started < 25s
+  status
+}
+
+test "whatever members are reading, a trap can upload, and the owner can log in and end a key" {
+  set_time_limit(5m)
+  (connections, ranges) = each((16, 5), (8, 2))
+  settings = admin_settings + ["SQL_POOL={connections}"]
+  test_db.run(main.main, database.Migrations.steps, settings: settings, () => {
+    root = log_in("root")
+    site = add_site(root, "Wytham")
+    (trap, spare) = (add_controller(root, site, "North"), add_trap(root, site, "Spare"))
+    crowd = ["ada", "al", "amy"].map(name => add_member(name, "admin"))
+    make_results_slow()
+
+    for (method, pattern) in served_routes() {
+      if method != "GET" or pattern == "/trap" { continue }
+
+      replies = while_crowded(crowd, ranges, fill_in_path(pattern, ["1"])[0], () => {
+        statuses = tasks.all(
+          () => promptly(() => trap.put("/nights/2026-06-01", catch_of(1))),
+          () => promptly(() => try_log_in("root", password_of("root"))),
+          () => promptly(() => root.delete("{spare}/key")),
+        )
+        expect (pattern, statuses) == (pattern, (204, 200, 204))
+      })
+
+      for reply in replies { expect (pattern, reply.status()) == (pattern, 200) }
+    }
+  })
+}
+
+test "one member's long ranges don't hold up another's results" {
+  set_time_limit(120s)
+  with_trap((root, site, _) => {
+    (rae, fen) = (add_member("rae", "researcher"), add_site(root, "Wicken"))
+    make_results_slow()
+    replies = while_crowded([rae], 14, "{site}/richness", () => {
+      expect promptly(() => root.get("{fen}/richness")) == 200
+    })
+
+    expect replies.all(reply => reply.status() == 200)
+  })
+}
+
+test "a member who is removed while their requests wait isn't shown what's uploaded after that" {
+  set_time_limit(120s)
+  with_trap((root, site, trap) => {
+    rae = add_member("rae", "researcher")
+    id_of_rae = try_log_in("rae", password_of("rae")).text_at("id")
+    make_results_slow()
+    replies = while_crowded([rae], 14, "{site}/richness", () => {
+      expect root.delete("/members/{id_of_rae}").status() == 204
+      upload(trap, "2026-06-01", catch_of(1))
+    })
+
+    for reply in replies {
+      expect reply.status() == 401 or reply.int_at("individuals") == 0
+    }
   })
 }
