@@ -14,6 +14,7 @@
 4. A second upload for the same trap and night replaces the first, and is never added to it.
 5. Once an upload has been accepted, nobody is shown results from before it.
 6. A controller's key uploads for its own trap and does nothing else, and only the project's members see the data.
+7. Requests for results never take all of the database's connections, so uploads go on however many there are.
 
 ## Other rules
 - A failure report replaces a night's counts, and counts replace a failure. The upload that arrives last is kept, and there's no other way to delete a report.
@@ -27,6 +28,7 @@
 - The interval is Chao's log-normal one. That's undefined with fewer than two singletons, and it then runs from the number observed up to Chao's bound for that case.
 - A range that ends before it begins is refused.
 - Results are kept in memory, so they're worked out again after a restart, or if they were evicted to make room. A report that's changed directly in the database doesn't end them.
+- With 16 connections, a server answers 10 requests for results at once, and 7 for one member. The others wait their turn, even for results that are kept, and fail with 503 or 504 after two minutes in all.
 - A range gets 507 if its distinct species' names fill a request's 256 MiB, which takes over 500,000 of them.
 - A trap stays at its site. One that's moved is added again at the new site, with a new key.
 - A trap's key goes on working after the member who made it is removed.

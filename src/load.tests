@@ -24,28 +24,8 @@ fn make_results_slow() {
   set_peer("sql", :slow(1s))
 }
 
-// Each `n` gives another range, and each of those has all of the site's nights.
-fn range(n: Int) -> Text { "?to={2030 + n}-01-01" }
-
-test "an upload is accepted while a member asks for many long ranges" {
-  set_time_limit(120s)
-  with_trap((root, site, trap) => {
-    make_results_slow()
-    (_, status) = tasks.all(
-      () => tasks.map_index(14, n => root.get("{site}/richness{range(n)}").status()),
-      () => {
-        wait(5s)
-        trap.put("/nights/2026-06-01", catch_of(1)).status()
-      },
-    )
-
-    expect status == 204
-  })
-}
-
-// ## A crowd at any route
-
-// Has each of the members ask for that many ranges at once, and returns the replies.
+// Has each of the members ask for that many ranges at once, and returns the replies. The ranges all
+// differ, and each has all of the site's nights.
 fn while_crowded(
   members: [TestClient],
   ranges: Int,
@@ -54,7 +34,7 @@ fn while_crowded(
 ) -> List<Reply> {
   (replies, _) = tasks.all(
     () => tasks.map_index(members.size * ranges, n => {
-      members[n % members.size].with_timeout(3m).get("{path}{range(n)}")
+      members[n % members.size].with_timeout(3m).get("{path}?to={2030 + n}-01-01")
     }),
     () => {
       wait(5s)
@@ -63,6 +43,14 @@ fn while_crowded(
   )
 
   replies
+}
+
+test "an upload is accepted while a member asks for many long ranges" {
+  set_time_limit(120s)
+  with_trap((root, site, trap) => {
+    make_results_slow()
+    _ = while_crowded([root], 14, "{site}/richness", () => upload(trap, "2026-06-01", catch_of(1)))
+  })
 }
 
 // Returns the request's status, which mustn't have had to wait for a range to be added up.

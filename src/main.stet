@@ -12,6 +12,7 @@ import server/http
 import server/members
 import server/session
 import server/session_sql
+import server/slots
 import ./access { Role }
 import ./accounts
 import ./database
@@ -30,6 +31,9 @@ claim never uses Db.write except [reports.save, sites.add_site, traps.add_trap]
 claim never uses access.own_reports except [reports.save]
 claim never uses reports.save except [reports.upload]
 
+// **A range is only added up in its turn,** so that results can't take every connection.
+claim never uses reports.survey_of except [results.read_in_turn]
+
 fn add_routes(edit router: http.Router<Text>) {
   accounts.add_routes(edit router)
   sites.add_routes(edit router)
@@ -45,6 +49,7 @@ pub fn main() {
   session.bearer_only()
   host = settings.host("HOST") else "127.0.0.1"
   port = settings.port("PORT") else 8080
+  connections = settings.int("SQL_POOL", 1, 256) else 16
   http_config = http.Config { max_body: 65_536, staff_role: Int(Role.admin) }
 
   // Check the settings first, since a migration can't be undone.
@@ -53,10 +58,14 @@ pub fn main() {
   // A site's traps all upload at dawn, and at this level they take turns instead of conflicting.
   // So each rule about rows has to be kept by a constraint or a lock.
   var opened = db.open_from_settings(db.all_read_committed())
+  opened.set_max_connections(connections)
   opened.migrate<database.Migrations>()
   opened.track_changes()  // for the cache in results.stet
 
-  with Db = opened, session.Sessions = session_sql.in_db() {
+  with Db = opened,
+      session.Sessions = session_sql.in_db(),
+      slots.Slots = slots.SlotTable.new(),
+      settings.Given = settings.give(results.Turns(connections)) {
     members.add_admin_from_env("ADMIN_NAME", "ADMIN_PASSWORD", access.accounts, Int(Role.owner))
     cores.each(config.core_count(port), _ => {
       http.serve(host, port, http_config, access.sign_in, http.json_errors, add_routes)

@@ -1,38 +1,67 @@
 // The routes that give a site's curve and estimate for a range of nights.
 import csv
+import error
 import json { Json }
+import settings
 import server/cached
 import server/db { Tx }
 import server/http
 import server/sheets
+import server/slots
 import server/verbs { Verbs }
 import ./access { Member }
 import ./reports { Range }
 import ./sites { Site }
 import ./survey { Richness }
 
+const time_limit = 120s
+
 pub fn add_routes(edit router: http.Router<Text>) {
   // Many years of reports take seconds to add up. With a time limit of their own, several such
   // requests can run at once, and the limit on CPU time is for each page of reports.
-  router.with(http.Options { time_limit: 120s, cpu: 2s }, group => {
-    group.query("GET /sites/:site_id/richness", show_richness)
-    group.query("GET /sites/:site_id/curve.csv", download_curve)
-    group.query("GET /sites/:site_id/estimate.csv", download_estimate)
+  router.with(http.Options { time_limit, cpu: 2s }, group => {
+    group.read("GET /sites/:site_id/richness", show_richness)
+    group.read("GET /sites/:site_id/curve.csv", download_curve)
+    group.read("GET /sites/:site_id/estimate.csv", download_estimate)
   })
 }
 
-fn show_richness(_: Member, edit tx: Tx, site_id: Int, range: Range) -> Richness {
-  richness_of(edit tx, sites.find(edit tx, site_id), range)
+fn show_richness(_: Member, site_id: Int, range: Range) -> Richness {
+  (_, found) = read_in_turn(site_id, range)
+  found
+}
+
+// ## Taking turns
+// A request for results holds one of the database's connections for as long as its range takes to
+// add up. So only some may run at once, and the others wait without one.
+
+pub data Turns { in_all: Int, per_member: Int }
+
+// The library keeps two of the connections for statements outside a transaction. Results leave a
+// quarter of the rest for uploads and other work, and a member leaves a quarter of the turns.
+pub fn Turns.new(connections: Int) -> Turns {
+  in_all = max((connections - 2) * 3 / 4, 1)
+  Turns { in_all, per_member: max(in_all * 3 / 4, 1) }
+}
+
+pub fn read_in_turn(site_id: Int, range: Range) -> (Site, Richness) {
+  turns = settings.Given<Turns>.get()
+  slots.run_when_free("results", () => turns.in_all, time_limit, turns.per_member, () => {
+    db.snapshot(tx => {
+      site = sites.find(edit tx, site_id)
+      (site, richness_of(edit tx, site, range))
+    })
+  }) else fail error.unavailable(code: "busy")
 }
 
 // ## Spreadsheets
 // Each row names its site, so that several sites' sheets can be stacked.
 
-fn download_curve(_: Member, edit tx: Tx, site_id: Int, range: Range) -> http.Response {
-  site = sites.find(edit tx, site_id)
+fn download_curve(_: Member, site_id: Int, range: Range) -> http.Response {
+  (site, found) = read_in_turn(site_id, range)
   var sheet = csv.Writer.for_people(',', [:words])
   sheet.write_row(["site", "night", "nights", "trap_nights", "individuals", "species"])
-  for index, point in richness_of(edit tx, site, range).curve {
+  for index, point in found.curve {
     sheet.write_row([
       site.name,
       "{point.night}",
@@ -46,9 +75,8 @@ fn download_curve(_: Member, edit tx: Tx, site_id: Int, range: Range) -> http.Re
   sheets.download("site-{site_id}-curve.csv", sheet)
 }
 
-fn download_estimate(_: Member, edit tx: Tx, site_id: Int, range: Range) -> http.Response {
-  site = sites.find(edit tx, site_id)
-  found = richness_of(edit tx, site, range)
+fn download_estimate(_: Member, site_id: Int, range: Range) -> http.Response {
+  (site, found) = read_in_turn(site_id, range)
   columns: List<(Text, Text)> = [
     ("site", site.name),
     ("from", cell(range.from)),
