@@ -80,6 +80,13 @@ fn standardized(counts: Counts) -> Counts {
 }
 
 fn save(edit tx: Tx, controller: Controller, night: Date, outcome: Outcome) {
+  // **It only succeeds if the database sent back a row with just this outcome.**
+  claim if succeeds {
+    last Tx.execute_one<Report> returned stored
+      and stored is some(report)
+      and report.is_just(controller, night, outcome)
+  }
+
   // **The site's cached results end with the same commit.**
   claim if succeeds { results.forget(site_id: controller.site_id) called }
 
