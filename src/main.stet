@@ -26,7 +26,8 @@ claim before http.Router.adds(_, route, _) {
   route.entry is :credential | :staff or route.text is "POST /login" | "GET /healthz"
 }
 
-// **A report is only written by an upload.** A new function that writes has to be listed here.
+// **Only these functions write, and only an upload reaches a trap's own reports.** A new function
+// that writes has to be listed here.
 claim never uses Db.write except [reports.save, sites.add_site, traps.add_trap]
 claim never uses access.own_reports except [reports.save]
 claim never uses reports.save except [reports.upload]
