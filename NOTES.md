@@ -8,7 +8,7 @@
 - **May a key ask which trap it's for?** Rule 6 says that it does nothing but upload, yet `GET /trap` shows a key its own trap's name, id and site's id. It shows no counts, and nothing of another trap.
 - **Should a trap's key end when the member who made it is removed?** It goes on working, so that traps in the field don't go silent. But someone who kept a copy can still overwrite every night of that trap, and no earlier version of a report is kept. No route says who made a key, so after a removal, replace any that they may have seen.
 - **Should there be a way to remove an owner?** There's none, so an owner who leaves, or whose password is stolen, keeps their access until the database is edited by hand. Letting owners remove each other would let a thief remove the real one.
-- **Should a trap have a quota, or a first night?** A key may store a megabyte or more for each night since 1900. About 70 reports full of long, invented names make its site's results fail with 507, and a controller whose clock has reset files its catch under the wrong year. Uploading a failure for those nights mends both.
+- **Should a trap have a quota, or a first night?** A key may store a megabyte or more for each night since 1900. About 70 reports full of long, invented names make its site's results fail with 507, and a controller whose clock has reset files its catch under the wrong year. Uploading a failure for those nights takes them out of the results.
 - **Should a misspelled `from` or `to` be refused?** Unknown query parameters are ignored, so `?form=2026-06-01` gives the results for all nights. Only estimate.csv shows which range was used.
 
 ## Rules that must always hold
