@@ -1,7 +1,7 @@
 // What each route does with a query string.
 import keys { FakeKeys }
-import server/scenarios { Reply, TestClient, anonymous }
-import ./helpers { upload, with_trap }
+import server/scenarios { Reply, TestClient, anonymous, fill_in_path, served_routes }
+import ./helpers { add_controller, log_in, upload, with_trap }
 
 with scenarios
 with Keys, KeyChecks = FakeKeys.with_keys([("DATABASE_URL", "".bytes)])
@@ -63,5 +63,104 @@ test "results take only a range, lists only a page, reports both, and an upload 
     expect_refusal(root, "{site}/richness?limit=1", "limit")
     expect_refusal(root, "/sites?afer=x", "afer")
     expect_refusal(root, "{site}/traps?from=2026-06-01", "from")
+  })
+}
+
+// ## Every route
+
+// These are README.md's lists. Any other route ignores its query.
+table names_taken_by(route: Str) -> List<Text> {
+  "GET /sites/:site_id/richness"     => ["from", "to"]
+  "GET /sites/:site_id/curve.csv"    => ["from", "to"]
+  "GET /sites/:site_id/estimate.csv" => ["from", "to"]
+  "GET /sites/:site_id/reports"      => ["from", "to", "after", "limit"]
+  "GET /sites"                       => ["after", "limit"]
+  "GET /sites/:site_id/traps"        => ["after", "limit"]
+  else                               => []
+}
+
+fn path_of(pattern: Str) -> Text {
+  fill_in_path(pattern.replace(":night", "2026-06-01"), ["1"])[0]
+}
+
+test "each route either ignores its query, or refuses all that it can't use of it" {
+  with_may_and_june((root, site, _) => {
+    trap = add_controller(root, site, "South")  // One of the routes ends the first trap's key.
+    for (method, pattern) in served_routes() {
+      (route, path) = ("{method} {pattern}", path_of(pattern))
+      for name in ["from", "to", "after", "limit", "form"] {
+        // Each call has its own session, since one of the routes ends it.
+        for (client, twin) in [
+          (anonymous(), anonymous()),
+          (trap, trap),
+          (log_in("root"), log_in("root")),
+        ] {
+          plain = twin.call(method, path, "")
+          reply = client.call(method, "{path}?{name}=nonsense", "")
+          if names_taken_by(route).is_empty() or plain.status() == 401 {
+            expect (route, name, reply.status(), reply.body)
+              == (route, name, plain.status(), plain.body)
+          } else {
+            expect (route, name, reply.status()) == (route, name, 400)
+            expect reply.text_at("error").starts_with(name)
+          }
+        }
+      }
+    }
+  })
+}
+
+table Stem | word: Str | value: Str {
+  first    | "from"    | "2026-06-01"
+  last     | "to"      | "2026-06-30"
+  cursor   | "after"   | ""
+  size     | "limit"   | "1"
+}
+
+type Slip = right | capitals | cut_short | prefixed(Affix) | suffixed(Affix) | other(Affix)
+type Affix = Text where 1 <= it.size <= 8
+
+// The drawn text goes before or after a real name, so that a loose match would let it through.
+data Parameter { stem: Stem, slip: Slip, is_encoded: Bool, has_value: Bool }
+
+fn Parameter.name(self) -> Text {
+  word = @stem.word
+  match @slip {
+    :right => word
+    :capitals => word.upper_ascii()
+    :cut_short => word[..word.size - 1]
+    :prefixed(affix) => "{affix}{word}"
+    :suffixed(affix) => "{word}{affix}"
+    :other(affix) => "x{affix}"
+  }
+}
+
+fn Parameter.as_sent(self) -> Text {
+  escapes = @name().bytes.map(byte => "%{Int(byte).hex(2)}").join("")
+  name = if @is_encoded { escapes } else { @name().percent_encode() }
+  if @has_value { "{name}={@stem.value}" } else { name }
+}
+
+type Parameters = List<Parameter> where it.size <= 4
+
+test "no route answers as if a parameter that it doesn't take weren't there" (sent: Parameters) {
+  set_time_limit(120s)
+  with_may_and_june((root, _, _) => {
+    for (method, pattern) in served_routes() {
+      taken = names_taken_by("{method} {pattern}")
+      if taken.is_empty() { continue }
+
+      path = path_of(pattern)
+      reply = root.get("{path}?{sent.map(each => each.as_sent()).join("&")}")
+      unknown = sent.map(each => each.name()).filter(name => not taken.has(name))
+      if unknown.is_empty() {
+        plain =
+          sent.map(each => "{each.name()}={if each.has_value { each.stem.value } else { "" }}")
+        expect (path, reply.body) == (path, root.get("{path}?{plain.join("&")}").body)
+      } else {
+        expect (path, reply.status()) == (path, 400)
+        expect unknown.has(reply.text_at("field"))
+      }
+    }
   })
 }
