@@ -1,7 +1,7 @@
 # Notes
 
 ## Open questions
-- **Should a misspelled `from` or `to` be refused?** Unknown query parameters are ignored, so `?form=2026-06-01` gives the results for all nights. Only estimate.csv shows which range was used.
+- **Is the second `?` of `richness??from=2026-06-01` a stray one?** Skipping that parameter would give the results for all nights, against rule 9, so it's refused as the unknown name `?from`. A `?` with no name or value after it is skipped.
 
 ## Rules that must always hold
 1. A failed night adds nothing to any estimate, to any point on the curve or to the count of nights. It's never read as a night with no catch.
@@ -12,6 +12,7 @@
 6. A trap's key uploads for its own trap, and can ask which trap that is. It learns nothing about members, and does nothing else. Only the project's members see the data.
 7. Requests for results never take all of the database's connections, so uploads go on however many there are.
 8. Only a later owner can remove an owner, so the newest one always remains.
+9. A route that takes query parameters never answers as if one that it doesn't know weren't there.
 
 ## Other rules
 - One database is one project, and each member sees all of its sites.
@@ -28,6 +29,7 @@
 - A report can have 5,000 species, with names of 200 bytes as they're sent, and a billion moths of each. A failure's reason is any text of 1 to 1,000 characters.
 - If no moth was caught in the range, there's no estimate: `chao1` is null, and its cells in the spreadsheet are empty.
 - The interval is Chao's log-normal one. That's undefined with fewer than two singletons, and it then runs from the number observed up to Chao's bound for that case.
+- A query's names are matched exactly, after percent-decoding. An empty `from`, `to` or `after` is as if left out, and an empty `limit` is refused. An unknown name is refused even with no value, but only once the caller has been let in.
 - A range that ends before it begins is refused.
 - Results are kept in memory, so they're worked out again after a restart, or if they were evicted to make room. A report that's changed directly in the database doesn't end them.
 - With 16 connections, a server answers 10 requests for results at once, and 7 for one member. The others wait their turn, even for results that are kept, and fail with 503 or 504 after two minutes in all.

@@ -11,3 +11,6 @@ limits src/main.stet
   // Reports are written in one place, which also ends the site's cached results.
   only src/reports may use src/access.own_reports
   nobody may use db.unchecked
+
+  // A request is only read by hand to refuse the names that its query shouldn't have.
+  only src/query may use http.Request.any_sent

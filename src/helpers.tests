@@ -97,3 +97,14 @@ pub fn behind_the_servers_back(statement: sql.Statement) {
     db.transaction(tx => tx.execute(statement))
   }
 }
+
+// The query parameters that README.md gives each route. One that has none ignores its query.
+pub table names_taken_by(route: Str) -> List<Text> {
+  "GET /sites/:site_id/richness"     => ["from", "to"]
+  "GET /sites/:site_id/curve.csv"    => ["from", "to"]
+  "GET /sites/:site_id/estimate.csv" => ["from", "to"]
+  "GET /sites/:site_id/reports"      => ["from", "to", "after", "limit"]
+  "GET /sites"                       => ["after", "limit"]
+  "GET /sites/:site_id/traps"        => ["after", "limit"]
+  else                               => []
+}

@@ -8,7 +8,7 @@ import server/test_db
 import ./database
 import ./helpers {
   add_controller, add_member, add_site, add_trap, admin_settings, behind_the_servers_back, catch_of,
-  log_in, password_of, try_log_in, upload, with_trap,
+  log_in, names_taken_by, password_of, try_log_in, upload, with_trap,
 }
 import ./main
 
@@ -25,16 +25,18 @@ fn make_results_slow() {
 }
 
 // Has each of the members ask for that many ranges at once, and returns the replies. The ranges all
-// differ, and each has all of the site's nights.
+// differ, and each has all of the site's nights. A route that takes no range is asked without one.
 fn while_crowded(
   members: [TestClient],
   ranges: Int,
   path: Str,
+  takes_range: Bool = true,
   meanwhile: concurrent fn(),
 ) -> List<Reply> {
   (replies, _) = tasks.all(
     () => tasks.map_index(members.size * ranges, n => {
-      members[n % members.size].with_timeout(3m).get("{path}?to={2030 + n}-01-01")
+      range = if takes_range { "?to={2030 + n}-01-01" } else { "" }
+      members[n % members.size].with_timeout(3m).get("{path}{range}")
     }),
     () => {
       wait(5s)
@@ -75,7 +77,8 @@ test "whatever members are reading, a trap can upload, and the owner can log in 
     for (method, pattern) in served_routes() {
       if method != "GET" or pattern == "/trap" { continue }
 
-      replies = while_crowded(crowd, ranges, fill_in_path(pattern, ["1"])[0], () => {
+      takes_range = names_taken_by("GET {pattern}").has("to")
+      replies = while_crowded(crowd, ranges, fill_in_path(pattern, ["1"])[0], takes_range, () => {
         statuses = tasks.all(
           () => promptly(() => trap.put("/nights/2026-06-01", catch_of(1))),
           () => promptly(() => try_log_in("root", password_of("root"))),

@@ -1,7 +1,7 @@
 // What each route does with a query string.
 import keys { FakeKeys }
 import server/scenarios { Reply, TestClient, anonymous, fill_in_path, served_routes }
-import ./helpers { add_controller, log_in, upload, with_trap }
+import ./helpers { add_controller, log_in, names_taken_by, upload, with_trap }
 
 with scenarios
 with Keys, KeyChecks = FakeKeys.with_keys([("DATABASE_URL", "".bytes)])
@@ -67,17 +67,6 @@ test "results take only a range, lists only a page, reports both, and an upload 
 }
 
 // ## Every route
-
-// These are README.md's lists. Any other route ignores its query.
-table names_taken_by(route: Str) -> List<Text> {
-  "GET /sites/:site_id/richness"     => ["from", "to"]
-  "GET /sites/:site_id/curve.csv"    => ["from", "to"]
-  "GET /sites/:site_id/estimate.csv" => ["from", "to"]
-  "GET /sites/:site_id/reports"      => ["from", "to", "after", "limit"]
-  "GET /sites"                       => ["after", "limit"]
-  "GET /sites/:site_id/traps"        => ["after", "limit"]
-  else                               => []
-}
 
 fn path_of(pattern: Str) -> Text {
   fill_in_path(pattern.replace(":night", "2026-06-01"), ["1"])[0]

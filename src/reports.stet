@@ -1,5 +1,6 @@
 // Controllers upload a report for each night, and members read them back.
 import error
+import format { Flat }
 import json { Json }
 import sql { Row }
 import time { Date }
@@ -9,6 +10,7 @@ import server/owned
 import server/verbs { Verbs }
 import ./access { Controller, Member, Reports }
 import ./outcomes { Counts, Outcome }
+import ./query { Only }
 import ./results
 import ./sites
 import ./survey { Catch, Survey }
@@ -167,15 +169,11 @@ fn page_of_reports(
   page
 }
 
-fn list_reports(
-  _: Member,
-  edit tx: Tx,
-  site_id: Int,
-  range: Range,
-  paging: owned.Wanted<page_size>,
-) -> Page<Report> {
+data PagedRange is http.Query { range: Flat<Range>, paging: Flat<owned.Wanted<page_size>> }
+
+fn list_reports(_: Member, edit tx: Tx, site_id: Int, query: Only<PagedRange>) -> Page<Report> {
   _ = sites.find(edit tx, site_id)
-  page_of_reports(edit tx, site_id, range, paging.page())
+  page_of_reports(edit tx, site_id, query.value.range.value, query.value.paging.value.page())
 }
 
 // Adds up all of a site's reports in the range. `tx` has to be a snapshot, so that the pages agree.

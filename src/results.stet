@@ -10,6 +10,7 @@ import server/sheets
 import server/slots
 import server/verbs { Verbs }
 import ./access { Member }
+import ./query { Only }
 import ./reports { Range }
 import ./sites { Site }
 import ./survey { Richness }
@@ -26,8 +27,8 @@ pub fn add_routes(edit router: http.Router<Text>) {
   })
 }
 
-fn show_richness(_: Member, site_id: Int, range: Range) -> Richness {
-  (_, found) = read_in_turn(site_id, range)
+fn show_richness(_: Member, site_id: Int, range: Only<Range>) -> Richness {
+  (_, found) = read_in_turn(site_id, range.value)
   found
 }
 
@@ -57,8 +58,8 @@ pub fn read_in_turn(site_id: Int, range: Range) -> (Site, Richness) {
 // ## Spreadsheets
 // Each row names its site, so that several sites' sheets can be stacked.
 
-fn download_curve(_: Member, site_id: Int, range: Range) -> http.Response {
-  (site, found) = read_in_turn(site_id, range)
+fn download_curve(_: Member, site_id: Int, range: Only<Range>) -> http.Response {
+  (site, found) = read_in_turn(site_id, range.value)
   var sheet = csv.Writer.for_people(',', [:words])
   sheet.write_row(["site", "night", "nights", "trap_nights", "individuals", "species"])
   for index, point in found.curve {
@@ -75,12 +76,12 @@ fn download_curve(_: Member, site_id: Int, range: Range) -> http.Response {
   sheets.download("site-{site_id}-curve.csv", sheet)
 }
 
-fn download_estimate(_: Member, site_id: Int, range: Range) -> http.Response {
-  (site, found) = read_in_turn(site_id, range)
+fn download_estimate(_: Member, site_id: Int, range: Only<Range>) -> http.Response {
+  (site, found) = read_in_turn(site_id, range.value)
   columns: List<(Text, Text)> = [
     ("site", site.name),
-    ("from", cell(range.from)),
-    ("to", cell(range.to)),
+    ("from", cell(range.value.from)),
+    ("to", cell(range.value.to)),
     ("nights", "{found.nights}"),
     ("trap_nights", "{found.trap_nights}"),
     ("individuals", "{found.individuals}"),

@@ -8,6 +8,7 @@ import server/owned
 import server/row_ids { Id }
 import server/verbs { Verbs }
 import ./access { Ecologist, Member, Sites }
+import ./query { Only }
 
 pub fn add_routes(edit router: http.Router<Text>) {
   router.read("GET /sites", list_sites)
@@ -23,8 +24,8 @@ pub data Site is Json, Row { id: Id<Sites>, name: Text }
 // Fails with 404 if there's no such site.
 pub fn find(edit tx: Tx, id: Int) -> Site { error.found(tx.find<Site>(access.sites(), id)) }
 
-fn list_sites(_: Member, paging: owned.Wanted<100>) -> Page<Site> {
-  db.page<Site>(access.sites(), "id", paging.page())
+fn list_sites(_: Member, paging: Only<owned.Wanted<100>>) -> Page<Site> {
+  db.page<Site>(access.sites(), "id", paging.value.page())
 }
 
 data NewSite is Json { name: Name }

@@ -12,6 +12,7 @@ import server/owned
 import server/row_ids { Id }
 import server/verbs { Verbs }
 import ./access { Ecologist, Member, Traps, accounts }
+import ./query { Only }
 import ./sites
 
 pub fn add_routes(edit router: http.Router<Text>) {
@@ -29,9 +30,9 @@ pub fn add_routes(edit router: http.Router<Text>) {
 
 data Trap is Json, Row { id: Id<Traps>, site_id: Int, name: Text }
 
-fn list_traps(_: Member, edit tx: Tx, site_id: Int, paging: owned.Wanted<100>) -> Page<Trap> {
+fn list_traps(_: Member, edit tx: Tx, site_id: Int, paging: Only<owned.Wanted<100>>) -> Page<Trap> {
   site = sites.find(edit tx, site_id)
-  tx.page<Trap>(access.traps().where("site_id = {site.id}"), "id", paging.page())
+  tx.page<Trap>(access.traps().where("site_id = {site.id}"), "id", paging.value.page())
 }
 
 data NewTrap is Json { name: sites.Name }
