@@ -40,3 +40,4 @@
 - A member's name is up to 64 bytes, and is unique whatever its case. A password has at least 8 characters.
 - To change a member's role or replace a forgotten password, an admin removes the member and adds them again. Only an owner can remove an admin.
 - Starting the server with a new `ADMIN_NAME` adds another owner, who can remove those who were added before them. Starting it with a removed owner's name doesn't bring them back.
+- The database records the order in which owners are added, whatever a server's clock says. Those from before it did so are in the order of the clocks that added them.

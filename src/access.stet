@@ -15,9 +15,9 @@ import server/verbs
 // ## Callers
 
 // In order of rank, since the library knows a role by its number. A researcher reads results, an
-// ecologist also sets up sites and traps, and an admin also decides who is a member. The owner
-// is the admin that's named in the settings, and outranks the others so as to be able to remove
-// them.
+// ecologist also sets up sites and traps, and an admin also decides who is a member. An owner
+// is an admin who has been named in the settings, and outranks the others so as to be able to
+// remove them.
 pub type Role = researcher | ecologist | admin | owner
 pub Role is Json
 
@@ -55,6 +55,11 @@ pub fn trap_id_of(device: Str) -> Int { device.to_int() else panic("a device is 
 
 // ## Tables
 // The whole project shares them, so every member may read every row.
+
+pub type MemberOrder {}
+MemberOrder is tables.Shared { name = "member_order" }
+
+pub fn member_order() -> sql.Rows<MemberOrder> { MemberOrder.rows().read_only() }
 
 pub type Sites {}
 Sites is tables.Shared { name = "site" }

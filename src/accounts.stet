@@ -72,6 +72,20 @@ data Members is Json { items: List<Profile> }
 
 fn list_members(_: Admin) -> Members { Members { items: members_sql.list().items.map(profile_of) } }
 
+// The library lets staff remove those of a lower role. An owner may also remove earlier owners, so
+// whoever can start the server with a new one has the last word.
 fn remove_member(admin: Admin, edit tx: Tx, id: Str) {
-  members.remove_account(edit tx, id, members.as_staff(admin), accounts)
+  is_later_owner = admin.role == Int(Role.owner) and was_added_before(edit tx, id, admin.id)
+  permission = if is_later_owner { members.allowed_by_app() } else { members.as_staff(admin) }
+  members.remove_account(edit tx, id, permission, accounts)
+}
+
+// This is false if either of them isn't a member.
+fn was_added_before(edit tx: Tx, earlier_id: Str, later_id: Str) -> Bool {
+  order = access.member_order()
+  found = tx.one<Int>("""
+    select earlier.place from {order} earlier join {order} later on earlier.place < later.place
+    where earlier.member_id = {earlier_id} and later.member_id = {later_id}
+    """)
+  found is not none
 }

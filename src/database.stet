@@ -51,5 +51,25 @@ pub Migrations is db.Schema {
         """,
     ),
     cached.create_table,
+
+    // The order in which members were added. Their ids are in the order of a server's clock, which
+    // may be wrong, so those only place the members who were here before this step. The trigger
+    // also places whoever an older build adds.
+    db.step(
+      "create_member_order",
+      """
+        create table member_order (
+          member_id text primary key references st_member on delete cascade,
+          place bigserial unique);
+        insert into member_order (member_id) select id from st_member order by id collate "C";
+        create function place_member() returns trigger language plpgsql set search_path from current as $$
+        begin
+          insert into member_order (member_id) values (new.id);
+          return null;
+        end $$;
+        create trigger place_member after insert on st_member
+        for each row execute function place_member()
+        """,
+    ).ignorable(),
   ]
 }

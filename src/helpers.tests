@@ -34,6 +34,8 @@ pub fn log_in(name: Str) -> TestClient {
   as_user(name).with_login(try_log_in(name, password_of(name)))
 }
 
+pub fn id_of(name: Str) -> Text { try_log_in(name, password_of(name)).text_at("id") }
+
 pub fn named(name: Str) -> Text { json.object().put("name", name).finish() }
 
 // Returns the new site's path.

@@ -32,6 +32,9 @@ claim never uses Db.write except [reports.save, sites.add_site, traps.add_trap]
 claim never uses access.own_reports except [reports.save]
 claim never uses reports.save except [reports.upload]
 
+// **Only a removal sets aside the library's rule about who outranks whom.**
+claim never uses members.allowed_by_app except [accounts.remove_member]
+
 // **A range is only added up in its turn,** so that results can't take every connection.
 claim never uses reports.survey_of except [results.read_in_turn]
 

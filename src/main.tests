@@ -47,7 +47,7 @@ test "a researcher reads, an ecologist adds sites, and only an admin manages mem
   })
 }
 
-test "a member who is removed loses access at once, and the owner can't be removed" {
+test "a member who is removed loses access at once, and the only owner can't be removed" {
   with_server(() => {
     (rae, root) = (add_member("rae", "researcher"), log_in("root"))
     id_of_rae = try_log_in("rae", password_of("rae")).text_at("id")
