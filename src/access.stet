@@ -56,6 +56,8 @@ pub fn trap_id_of(device: Str) -> Int { device.to_int() else panic("a device is 
 // ## Tables
 // The whole project shares them, so every member may read every row.
 
+pub fn member_names() -> sql.Rows<members_sql.MemberName> { members_sql.member_names() }
+
 pub type MemberOrder {}
 MemberOrder is tables.Shared { name = "member_order" }
 

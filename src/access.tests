@@ -5,7 +5,7 @@ import server/scenarios { TestClient, anonymous, as_user, fill_in_path, served_r
 import server/test_db
 import server/two_worlds
 import ./helpers {
-  add_controller, add_member, add_site, add_trap, ask_for_key, dead_bulb, log_in, named,
+  add_controller, add_member, add_site, add_trap, ask_for_key, dead_bulb, id_of, log_in, named,
   password_of, try_log_in, upload, with_key, with_server,
 }
 
@@ -121,6 +121,25 @@ test "a stranger or a trap can't tell that there's another site" {
     _ = worlds.secretly(owner: root, outsiders: [anonymous(), trap], () => {
       root.post("/sites", named("Wicken"))
     })
+  })
+}
+
+// The search below can't say this, since it also has a controller log in with a member's password.
+test "no route shows a trap's key a member's name or id" {
+  with_server(() => {
+    root = log_in("root")
+    site = add_site(root, "Wytham")
+    _ = add_trap(root, site, "Spare")
+    maker = add_member("evelyn", "ecologist")
+    controller = with_key(ask_for_key(maker, add_trap(root, site, "North"), password_of("evelyn")))
+
+    members = ["root", "evelyn", id_of("root"), id_of("evelyn")]
+    for (method, pattern) in served_routes() {
+      for path in fill_in_path(pattern.replace(":night", "2026-06-01"), ["1", "2"]) {
+        reply = controller.call(method, path, if method == "PUT" { dead_bulb } else { "" })
+        expect (path, members.filter(text => reply.contains(text))) == (path, [])
+      }
+    }
   })
 }
 

@@ -35,6 +35,9 @@ claim never uses reports.save except [reports.upload]
 // **Only a removal sets aside the library's rule about who outranks whom.**
 claim never uses members.allowed_by_app except [accounts.remove_member]
 
+// **Only the list of traps looks up who made a key.**
+claim never uses access.member_names except [traps.list_traps]
+
 // **A range is only added up in its turn,** so that results can't take every connection.
 claim never uses reports.survey_of except [results.read_in_turn]
 

@@ -7,8 +7,8 @@ import server/db
 import server/scenarios { TestClient, set_peer, wait }
 import server/test_db
 import ./helpers {
-  add_controller, ask_for_key, behind_the_servers_back, catch_of, dead_bulb, individuals,
-  password_of, upload, with_key, with_trap,
+  add_controller, add_member, ask_for_key, behind_the_servers_back, catch_of, dead_bulb,
+  individuals, password_of, upload, with_key, with_trap,
 }
 
 with scenarios
@@ -70,7 +70,7 @@ test "wherever an upload falls in a long read, the reads that follow it include 
   })
 }
 
-// ## An upload and the end of its key
+// ## The end of a key
 
 // This takes no time, since it doesn't go over the scene's slow network.
 fn stored_reports() -> List<Text> {
@@ -114,6 +114,26 @@ test "wherever a key ends during an upload, nothing is saved after that's been a
     }
 
     expect statuses == Set.of([204, 401])
+  })
+}
+
+test "wherever a key is replaced during a list of traps, that shows the old key or the new one" {
+  set_time_limit(120s)
+  with_trap((root, site, _) => {
+    eve = add_member("eve", "ecologist")
+    var makers = Set<Text>()
+    for lag in -24..=12 {
+      set_peer("sql", :ok)
+      expect ask_for_key(eve, "/traps/1", password_of("eve")).status() == 201
+      before = root.get("{site}/traps").body
+
+      set_peer("sql", :slow(round_trip))
+      (during, _) = staggered(lag, () => root.get("{site}/traps"), () => end_key(root, :replaced))
+      expect during.body == before or during.body == root.get("{site}/traps").body
+      makers.add(during.text_at("items.0.key.made_by"))
+    }
+
+    expect makers == Set.of(["eve", "root"])
   })
 }
 

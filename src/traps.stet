@@ -8,6 +8,7 @@ import server/auth
 import server/db { Page, Tx }
 import server/http { Created, Request, Response }
 import server/members
+import server/members_sql { MemberName }
 import server/owned
 import server/row_ids { Id }
 import server/verbs { Verbs }
@@ -16,7 +17,7 @@ import ./query { Only }
 import ./sites
 
 pub fn add_routes(edit router: http.Router<Text>) {
-  router.query("GET /sites/:site_id/traps", list_traps)
+  router.read("GET /sites/:site_id/traps", list_traps)
   router.change("POST /sites/:site_id/traps", add_trap)
   router.change("DELETE /traps/:trap_id/key", revoke_key)
 
@@ -30,9 +31,41 @@ pub fn add_routes(edit router: http.Router<Text>) {
 
 data Trap is Json, Row { id: Id<Traps>, site_id: Int, name: Text }
 
-fn list_traps(_: Member, edit tx: Tx, site_id: Int, paging: Only<owned.Wanted<100>>) -> Page<Trap> {
-  site = sites.find(edit tx, site_id)
-  tx.page<Trap>(access.traps().where("site_id = {site.id}"), "id", paging.value.page())
+// `made_by` is none once that member has been removed.
+data KeyOrigin { made_at: Moment, made_by: Text? }
+KeyOrigin is Json { writes_null = true }
+
+data ListedTrap { id: Id<Traps>, site_id: Int, name: Text, key: KeyOrigin? }
+ListedTrap is Json { writes_null = true }
+
+// The library reads a trap's keys outside any snapshot, so this doesn't hold one meanwhile.
+fn list_traps(_: Member, site_id: Int, paging: Only<owned.Wanted<100>>) -> Page<ListedTrap> {
+  page = db.snapshot(tx => {
+    site = sites.find(edit tx, site_id)
+    tx.page<Trap>(access.traps().where("site_id = {site.id}"), "id", paging.value.page())
+  })
+
+  keys = page.items.map(trap => working_key_of(trap))
+
+  // A key records its maker's id, which nobody else is ever given.
+  maker_ids = keys.filter_map(key => key?.creator)
+  makers = db.all<MemberName>("select * from {access.member_names()} where id = any({maker_ids})")
+
+  var items = List<ListedTrap>()
+  for at, trap in page.items {
+    key = keys[at].map(working => KeyOrigin {
+      made_at: working.created_at,
+      made_by: makers.first_where(maker => maker.id == working.creator)?.name,
+    })
+
+    items.push(ListedTrap { id: trap.id, site_id: trap.site_id, name: trap.name, key })
+  }
+
+  Page { items, next: page.next }
+}
+
+fn working_key_of(trap: Trap) -> api_keys_sql.Key? {
+  api_keys_sql.list_device_keys("{trap.id.value}").first_where(key => key.active)
 }
 
 data NewTrap is Json { name: sites.Name }
