@@ -1,7 +1,7 @@
 #!/usr/bin/env python3
 # Runs a long season through two copies of the built server, which share a database, and compares
-# their results with a plain count. It then races uploads against reads, and sends the largest
-# reports that are allowed.
+# their results with a plain count. It then races uploads against reads, and tries the largest
+# reports and page of traps that are allowed.
 import collections
 import csv
 import datetime
@@ -160,6 +160,17 @@ def check_largest_reports(root):
         assert list(pool.map(count_nights, range(20))) == [30] * 20
 
 
+def check_largest_page_of_traps(root):
+    site, _ = add_site(root, "Barro Colorado", 101)
+    first = call(root, "GET", f"{site}/traps")
+    last = call(root, "GET", f"{site}/traps?after={first['next']}", port=PORTS[1])
+    assert (len(first["items"]), len(last["items"])) == (100, 1)
+
+    keys = [trap["key"] for trap in first["items"] + last["items"]]
+    times = [datetime.datetime.fromisoformat(key["made_at"]) for key in keys]
+    assert {key["made_by"] for key in keys} == {"root"} and times == sorted(set(times))
+
+
 try:
     for port in PORTS:
         start(port)
@@ -167,6 +178,7 @@ try:
     check_season(root)
     check_races(root)
     check_largest_reports(root)
+    check_largest_page_of_traps(root)
 finally:
     for server in servers:
         server.kill()
