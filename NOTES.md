@@ -1,7 +1,7 @@
 # Notes
 
 ## Open questions
-- **Is the second `?` of `richness??from=2026-06-01` a stray one?** Skipping that parameter would give the results for all nights, against rule 9, so it's refused as the unknown name `?from`. A `?` with no name or value after it is skipped.
+None.
 
 ## Rules that must always hold
 1. A failed night adds nothing to any estimate, to any point on the curve or to the count of nights. It's never read as a night with no catch.
@@ -13,6 +13,11 @@
 7. Requests for results never take all of the database's connections, so uploads go on however many there are.
 8. Only a later owner can remove an owner, so the newest one always remains.
 9. A route that takes query parameters never answers as if one that it doesn't know weren't there.
+10. Each moth reported in a range is counted exactly once, either under one species or as excluded.
+11. The species list has `observed_species` items, and their moths add up to `individuals`.
+12. Once adding or removing a correction has been answered, nobody is shown results from before it, for any site.
+13. A name has at most one correction, none leads a name back to itself, and there are at most 10,000.
+14. A correction never changes a report, or whether an upload is accepted.
 
 ## Other rules
 - One database is one project, and each member sees all of its sites.
@@ -23,15 +28,19 @@
 - A failure report replaces a night's counts, and counts replace a failure. The upload that arrives last is kept, and there's no other way to delete a report.
 - An upload with both counts and a failure, or neither, is refused.
 - A night has to be from 1900 until tomorrow in UTC.
-- Species' names are matched and stored in lower case with single spaces. They aren't checked against a taxonomy, so a synonym or a misspelling is another species.
-- An upload is refused whole if it lists a species twice, or if a name is blank or has an invisible character.
+- Species' names are matched and stored in lower case with single spaces. They aren't checked against a taxonomy, so a synonym or a misspelling is another species until it's corrected.
+- An upload is refused whole if it lists a name twice, or if a name is blank or has an invisible character. Two names that count as one species may both be listed.
+- A correction's names are matched, stored and refused as an upload's are. A body with a null in it is in neither form, and is refused.
+- A correction that could be refused for several reasons is given the first of these: its name has one, it would make a loop, there are 10,000.
 - A species with a count of 0 is stored, but wasn't observed.
 - A report can have 5,000 species, with names of 200 bytes as they're sent, and a billion moths of each. A failure's reason is any text of 1 to 1,000 characters.
-- If no moth was caught in the range, there's no estimate: `chao1` is null, and its cells in the spreadsheet are empty.
+- A trap whose whole catch is excluded still worked that night.
+- If no moth was caught in the range, or all were excluded, there's no estimate: `chao1` is null, and its cells in the spreadsheet are empty.
 - The interval is Chao's log-normal one. That's undefined with fewer than two singletons, and it then runs from the number observed up to Chao's bound for that case.
-- A query's names are matched exactly, after percent-decoding. An empty `from`, `to` or `after` is as if left out, and an empty `limit` is refused. An unknown name is refused even with no value, but only once the caller has been let in.
+- A query's names are matched exactly, after percent-decoding. An empty `from`, `to` or `after` is as if left out, and an empty `limit` is refused. An unknown name is refused even with no value, but only once the caller has been let in. A `?` with no name or value after it is skipped, but `??from=` is refused as the unknown name `?from`.
 - A range that ends before it begins is refused.
-- Results are kept in memory, so they're worked out again after a restart, or if they were evicted to make room. A report that's changed directly in the database doesn't end them.
+- Results are kept in memory, so they're worked out again after a restart, or if they were evicted to make room. A report or a correction that's changed directly in the database doesn't end them.
+- Results are those of one moment during their request. So one that was already being worked out when an upload or a correction was answered may be without it.
 - With 16 connections, a server answers 10 requests for results at once, and 7 for one member. The others wait their turn, even for results that are kept, and fail with 503 or 504 after two minutes in all.
 - A range gets 507 if its distinct species' names fill a request's 256 MiB, which takes over 300,000 of them.
 - A trap stays at its site. One that's moved is added again at the new site, with a new key.
