@@ -105,6 +105,8 @@ pub table names_taken_by(route: Str) -> List<Text> {
   "GET /sites/:site_id/richness"     => ["from", "to"]
   "GET /sites/:site_id/curve.csv"    => ["from", "to"]
   "GET /sites/:site_id/estimate.csv" => ["from", "to"]
+  "GET /sites/:site_id/species"      => ["from", "to"]
+  "GET /sites/:site_id/species.csv"  => ["from", "to"]
   "GET /sites/:site_id/reports"      => ["from", "to", "after", "limit"]
   "GET /sites"                       => ["after", "limit"]
   "GET /sites/:site_id/traps"        => ["after", "limit"]

@@ -1,3 +1,4 @@
+import json
 import keys { FakeKeys }
 import tasks
 import server/db { Schema }
@@ -426,6 +427,47 @@ test "a missing estimate is blank, and a site's name can't run as a formula" {
   })
 }
 
+// ## The species list
+
+test "the species list counts a date once, and leaves out those on which there was a 0" {
+  with_trap((root, site, north) => {
+    upload_four_nights(north)
+    south = add_controller(root, site, "South")
+    upload(south, "2026-06-04", `{"counts": {"a": 2, "c": 0}}`)
+
+    expect sheet_at(root, "{site}/species.csv?from=2026-06-01")[..4] == [
+      "site|species|individuals|nights|first_night|last_night",
+      "Wytham|a|7|2|2026-06-01|2026-06-04",
+      "Wytham|b|2|2|2026-06-01|2026-06-04",
+      "Wytham|c|1|1|2026-06-01|2026-06-01",
+    ]
+    listed = root.get("{site}/species")
+    expect listed.int_at("items.size") == 5
+    expect listed.json_at("items.0")
+      == `{"species":"a","individuals":7,"nights":2,"first_night":"2026-06-01","last_night":"2026-06-04"}`
+    expect root.get("{site}/species?from=2026-06-02&to=2026-06-03").body == `{"items":[]}`
+
+    for name in ["species", "species.csv"] {
+      expect root.get("/sites/99/{name}").status() == 404
+      expect root.get("{site}/{name}?from=2026-06-04&to=2026-06-01").status() == 400
+    }
+  })
+}
+
+test "species are in order of code points, and their names can't run as formulas or become numbers" {
+  with_trap((root, site, trap) => {
+    // UTF-16 would put the last two the other way round.
+    names = ["1e5", "=a1", "a", "a b", "a-c", "ab", "z", "\u{e9}", "\u{ff41}", "\u{20000}"]
+    counts = Map.of(names.reversed(), name => (name, 1))
+    upload(trap, "2026-06-01", json.object().put("counts", counts).finish())
+
+    listed = root.get("{site}/species")
+    for at, name in names { expect listed.text_at("items.{at}.species") == name }
+    expect sheet_at(root, "{site}/species.csv")[1..3]
+      == ["Wytham|'1e5|1|1|2026-06-01|2026-06-01", "Wytham|'=a1|1|1|2026-06-01|2026-06-01"]
+  })
+}
+
 // ## The cache, races and faults
 
 test "results are kept until their own site gets an upload" {
@@ -433,15 +475,18 @@ test "results are kept until their own site gets an upload" {
     elsewhere = add_controller(root, add_site(root, "Wicken"), "North")
     upload(trap, "2026-06-01", catch_of(1))
     expect individuals(root, site) == 1
+    expect root.get("{site}/species").int_at("items.0.individuals") == 1
 
     // The results only show this change once they're worked out again.
     behind_the_servers_back(db.unchecked(`update report set counts = '{"a": 100}'`))
     upload(elsewhere, "2026-06-01", catch_of(7))
     wait(25h)
     expect individuals(root, site) == 1 and individuals(root, "/sites/2") == 7
+    expect root.get("{site}/species").int_at("items.0.individuals") == 1
 
     upload(trap, "2026-06-02", catch_of(1))
     expect individuals(root, site) == 101
+    expect root.get("{site}/species").int_at("items.0.individuals") == 101
   })
 }
 

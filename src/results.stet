@@ -1,4 +1,4 @@
-// The routes that give a site's curve and estimate for a range of nights.
+// The routes that give a site's curve, estimate and species for a range of nights.
 import csv
 import error
 import json { Json }
@@ -13,7 +13,7 @@ import ./access { Member }
 import ./query { Only }
 import ./reports { Range }
 import ./sites { Site }
-import ./survey { Richness }
+import ./survey { Observed, Richness }
 
 const time_limit = 120s
 
@@ -24,12 +24,33 @@ pub fn add_routes(edit router: http.Router<Text>) {
     group.read("GET /sites/:site_id/richness", show_richness)
     group.read("GET /sites/:site_id/curve.csv", download_curve)
     group.read("GET /sites/:site_id/estimate.csv", download_estimate)
+    group.read("GET /sites/:site_id/species", list_species)
+    group.read("GET /sites/:site_id/species.csv", download_species)
   })
 }
 
 fn show_richness(_: Member, site_id: Int, range: Only<Range>) -> Richness {
-  (_, found) = read_in_turn(site_id, range.value)
+  (_, found) = richness_in(site_id, range.value)
   found
+}
+
+data SpeciesList is Json { items: List<Observed> }
+
+fn list_species(_: Member, site_id: Int, range: Only<Range>) -> SpeciesList {
+  (_, items) = species_in(site_id, range.value)
+  SpeciesList { items }
+}
+
+fn richness_in(site_id: Int, range: Range) -> (Site, Richness) {
+  (site, :richness(found)) = read_in_turn(site_id, ResultsIn { range, topic: :richness })
+    else panic("an answer is on its question's topic")
+  (site, found)
+}
+
+fn species_in(site_id: Int, range: Range) -> (Site, List<Observed>) {
+  (site, :species(items)) = read_in_turn(site_id, ResultsIn { range, topic: :species })
+    else panic("an answer is on its question's topic")
+  (site, items)
 }
 
 // ## Taking turns
@@ -45,12 +66,12 @@ pub fn Turns.new(connections: Int) -> Turns {
   Turns { in_all, per_member: max(in_all * 3 / 4, 1) }
 }
 
-pub fn read_in_turn(site_id: Int, range: Range) -> (Site, Richness) {
+pub fn read_in_turn(site_id: Int, question: ResultsIn) -> (Site, Answer) {
   turns = settings.Given<Turns>.get()
   slots.run_when_free("results", () => turns.in_all, time_limit, turns.per_member, () => {
     db.snapshot(tx => {
       site = sites.find(edit tx, site_id)
-      (site, richness_of(edit tx, site, range))
+      (site, ask(edit tx, site, question))
     })
   }) else fail error.unavailable(code: "busy")
 }
@@ -59,7 +80,7 @@ pub fn read_in_turn(site_id: Int, range: Range) -> (Site, Richness) {
 // Each row names its site, so that several sites' sheets can be stacked.
 
 fn download_curve(_: Member, site_id: Int, range: Only<Range>) -> http.Response {
-  (site, found) = read_in_turn(site_id, range.value)
+  (site, found) = richness_in(site_id, range.value)
   var sheet = csv.Writer.for_people(',', [:words])
   sheet.write_row(["site", "night", "nights", "trap_nights", "individuals", "species"])
   for index, point in found.curve {
@@ -77,7 +98,7 @@ fn download_curve(_: Member, site_id: Int, range: Only<Range>) -> http.Response 
 }
 
 fn download_estimate(_: Member, site_id: Int, range: Only<Range>) -> http.Response {
-  (site, found) = read_in_turn(site_id, range.value)
+  (site, found) = richness_in(site_id, range.value)
   columns: List<(Text, Text)> = [
     ("site", site.name),
     ("from", cell(range.value.from)),
@@ -99,6 +120,24 @@ fn download_estimate(_: Member, site_id: Int, range: Only<Range>) -> http.Respon
   sheets.download("site-{site_id}-estimate.csv", sheet)
 }
 
+fn download_species(_: Member, site_id: Int, range: Only<Range>) -> http.Response {
+  (site, items) = species_in(site_id, range.value)
+  var sheet = csv.Writer.for_people(',', [:words, :words])
+  sheet.write_row(["site", "species", "individuals", "nights", "first_night", "last_night"])
+  for item in items {
+    sheet.write_row([
+      site.name,
+      item.species,
+      "{item.individuals}",
+      "{item.nights}",
+      "{item.first_night}",
+      "{item.last_night}",
+    ])
+  }
+
+  sheets.download("site-{site_id}-species.csv", sheet)
+}
+
 // A missing value is an empty cell, which a spreadsheet leaves out of an average, unlike a 0.
 fn cell<T: Shown>(value: T?) -> Text {
   if value is some(shown) { "{shown}" } else { "" }
@@ -107,39 +146,51 @@ fn cell<T: Shown>(value: T?) -> Text {
 // ## The cache
 // Its entries belong to a site's id, and last until `forget` is called for that site.
 
-data RichnessIn is Json { range: Range }
+// A list of species can be far larger than the richness, so each has an entry of its own.
+pub type Topic = richness | species
+pub data ResultsIn is Json { range: Range, topic: Topic }
 
-RichnessIn is cached.Question<Text> {
+pub type Answer = richness(Richness) | species(List<Observed>)
+pub Answer is Json
+
+ResultsIn is cached.Question<Text> {
   name = "richness"
   ttl = forever
   ends_at_changes = false  // The library only tracks changes to a member's or a tenant's rows.
 
-  fn answer(self, owner: Text, edit tx: Tx) -> Richness {
+  fn answer(self, owner: Text, edit tx: Tx) -> Answer {
     // **An entry holds the results of its own site and range.**
     claim before reports.survey_of(_, site_id, range) {
       owner.to_int() == some(site_id) and range == @range
     }
 
     claim if succeeds {
-      last reports.survey_of returned survey and result == survey.richness()
+      last reports.survey_of returned survey and match result {
+        :richness(found) => @topic is :richness and found == survey.richness()
+        :species(items) => @topic is :species and items == survey.species_list()
+      }
     }
 
     site_id = owner.to_int() else panic("an entry's owner is a site's id")
-    reports.survey_of(edit tx, site_id, @range).richness()
+    survey = reports.survey_of(edit tx, site_id, @range)
+    match @topic {
+      :richness => :richness(survey.richness())
+      :species => :species(survey.species_list())
+    }
   }
 }
 
-fn richness_of(edit tx: Tx, site: Site, range: Range) -> Richness {
-  claim before cached.get<RichnessIn, Text>(_, owner, question) {
-    owner == "{site.id.value}" and question.range == range
+fn ask(edit tx: Tx, site: Site, question: ResultsIn) -> Answer {
+  claim before cached.get<ResultsIn, Text>(_, owner, asked) {
+    owner == "{site.id.value}" and asked == question
   }
 
-  cached.get(edit tx, "{site.id.value}", RichnessIn { range })
+  cached.get(edit tx, "{site.id.value}", question)
 }
 
 // Ends the site's cached results on every copy of the server, when `tx` commits.
 pub fn forget(edit tx: Tx, site_id: Int) {
-  claim cached.forget<RichnessIn, Text>(owner: "{site_id}") called
+  claim cached.forget<ResultsIn, Text>(owner: "{site_id}") called
 
-  cached.forget<RichnessIn, Text>(edit tx, "{site_id}")
+  cached.forget<ResultsIn, Text>(edit tx, "{site_id}")
 }

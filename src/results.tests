@@ -43,14 +43,16 @@ fn Question.path(self, route: Str) -> Text {
 
 fn night_or_blank(day: Day?) -> Text { day.map(given => night_of(given)) else "" }
 
-// Returns the curve's rows and the estimate's, from the night or the range onward.
-fn expected_rows(latest: [Sent], question: Question) -> (List<Text>, Text) {
-  worked = latest.filter(sent => {
+fn worked_in(latest: [Sent], question: Question) -> List<Sent> {
+  latest.filter(sent => {
     sent.moths is not none
       and sent.trap.site_id == question.site_id
       and (question.from else 1) <= sent.day <= (question.to else 3)
   })
+}
 
+// Returns the curve's rows and the estimate's, from the night or the range onward.
+fn expected_rows(worked: [Sent]) -> (List<Text>, Text) {
   days = Set.of(worked.map(sent => Int(sent.day))).keys().sorted()
   curve =
     days.map(day => "{night_of(day)}|{running_totals(worked.filter(sent => sent.day <= day))}")
@@ -60,6 +62,15 @@ fn expected_rows(latest: [Sent], question: Question) -> (List<Text>, Text) {
   totals = Set.of(moths).map(kind => moths.count(moth => moth == kind))
   (f1, f2) = (totals.count(total => total == 1), totals.count(total => total == 2))
   (curve, "{running_totals(worked)}|{f1}|{f2}|{cells_of(chao1.estimate(totals))}")
+}
+
+// Returns the species list's rows, from the species onward.
+fn expected_species(worked: [Sent]) -> List<Text> {
+  Moth.all.filter_map(kind => {
+    days = worked.filter(sent => moths_in([sent]).has(kind)).map(sent => Int(sent.day))
+    (first, last) = (night_of(try days.min()), night_of(try days.max()))
+    "{kind.name}|{moths_in(worked).count(moth => moth == kind)}|{Set.of(days).size}|{first}|{last}"
+  })
 }
 
 // Returns the numbers of nights, trap-nights, individuals and species.
@@ -76,7 +87,8 @@ fn cells_of(estimate: chao1.Estimate?) -> Text {
 }
 
 fn check_answers(member: TestClient, latest: [Sent], question: Question) {
-  (curve, estimate) = expected_rows(latest, question)
+  worked = worked_in(latest, question)
+  (curve, estimate) = expected_rows(worked)
 
   site = "Site {question.site_id}"
   range = "{night_or_blank(question.from)}|{night_or_blank(question.to)}"
@@ -99,6 +111,13 @@ fn check_answers(member: TestClient, latest: [Sent], question: Question) {
     found.doubletons,
   ]
   expect "{counts.map(count => "{count}").join("|")}|{cells_of(found.chao1)}" == estimate
+
+  species = expected_species(worked)
+  expect sheet_at(member, question.path("species.csv"))[1..] == species.map(row => "{site}|{row}")
+  expect species
+    == json.decode<SpeciesList>(member.get(question.path("species")).body).items.map(item => {
+      "{item.species}|{item.individuals}|{item.nights}|{item.first_night}|{item.last_night}"
+    })
 }
 
 const questions: List<Question> = [

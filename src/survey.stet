@@ -1,4 +1,5 @@
-// Adds up a site's reports, one at a time in date order, into its curve and its estimate.
+// Adds up a site's reports, one at a time in date order, into its curve, its estimate and its
+// list of species.
 import json { Json }
 import time { Date }
 import ./chao1
@@ -10,19 +11,22 @@ pub data Point { night: Date, trap_nights: Int, individuals: Int, species: Int }
 // What one trap caught on a night when it worked, which may be nothing.
 pub data Catch { night: Date, counts: Counts }
 
-// `totals` has the number of moths of each species that has been caught. `catches` is all that has
-// been added, which only proofs see.
+// A species' moths, and the dates on which any trap caught some.
+data Tally { individuals: Int, nights: Int, first_night: Date, last_night: Date }
+
+// `totals` has each species that has been caught. `catches` is all that has been added, which only
+// proofs see.
 pub type Survey {
-  totals: Map<Text, Int> = Map(),
+  totals: Map<Text, Tally> = Map(),
   curve: List<Point> = [],
   pub readonly catches: ProofOnly<List<Catch>> = proof_only([]),
 }
-  claim every _, total in @totals { total >= 1 }
+  claim every _, tally in @totals { tally.individuals >= 1 }
   claim is_rising(@curve) and end_of(@curve) == @totals.size
-  claim individuals_of(@curve) == @totals.values().sum()
+  claim individuals_of(@curve) == sum_of(@totals)
 
   // **The totals and every point are those of the catches,** however many there have been.
-  claim every species: Text { (@totals.get(species) else 0) == moths_of(species, @catches) }
+  claim every species: Text { total_of(species, @totals) == moths_of(species, @catches) }
   claim every point in @curve { is_total_of(point, up_to(point.night, @catches)) }
 
   // **The curve has a point for each night on which a trap worked, and for no other.**
@@ -56,8 +60,7 @@ pub fn Survey.add(edit self, night: Date, outcome: Outcome) {
 
   claim if outcome is :counts(counts) {
     every species: Text {
-      (@totals.get(species) else 0)
-        == ((old @totals).get(species) else 0) + (counts.get(species) else 0)
+      total_of(species, @totals) == total_of(species, old @totals) + (counts.get(species) else 0)
     }
   }
 
@@ -83,7 +86,7 @@ pub fn Survey.add(edit self, night: Date, outcome: Outcome) {
 
   prove point.trap_nights == @catches.size
   prove point.individuals == @catches.sum(caught => caught.counts.values().sum())
-  add_counts(edit @totals, counts)
+  add_counts(edit @totals, night, counts)
   point.trap_nights += 1
   point.individuals += counts.values().sum()
   point.species = @totals.size
@@ -96,20 +99,27 @@ pub fn Survey.add(edit self, night: Date, outcome: Outcome) {
   prove is_total_of(point, up_to(night, @catches))
 }
 
-fn add_counts(edit totals: Map<Text, Int>, counts: Counts) {
-  proved require every _, total in totals { total >= 1 }
-  claim every _, total in totals { total >= 1 }
+fn add_counts(edit totals: Map<Text, Tally>, night: Date, counts: Counts) {
+  proved require every _, tally in totals { tally.individuals >= 1 }
+  claim every _, tally in totals { tally.individuals >= 1 }
   claim every species: Text {
-    (totals.get(species) else 0)
-      == ((old totals).get(species) else 0) + (counts.get(species) else 0)
+    total_of(species, totals) == total_of(species, old totals) + (counts.get(species) else 0)
   }
 
-  claim totals.values().sum() == (old totals).values().sum() + counts.values().sum()
+  claim sum_of(totals) == sum_of(old totals) + counts.values().sum()
   claim totals.size >= (old totals).size
   claim SpecSet.of(totals.keys()) == SpecSet.of((old totals).keys()).union(species_caught(counts))
 
   for species, count in counts {
-    if count > 0 { totals.get_or_insert(species, 0) += count }
+    if count == 0 { continue }
+
+    first = Tally { individuals: 0, nights: 1, first_night: night, last_night: night }
+    edit tally = totals.get_or_insert(species, first)
+    tally.individuals += count
+    if tally.last_night != night {
+      tally.nights += 1
+      tally.last_night = night
+    }
   }
 }
 
@@ -131,11 +141,11 @@ pub fn Survey.richness(self) -> Richness {
   claim result.curve == @curve and result.nights == @curve.size
   claim result.observed_species == @totals.size
   claim result.trap_nights == @catches.size
-  claim result.individuals == @totals.values().sum()
-  claim result.singletons == @totals.values().count(total => total == 1)
-  claim result.doubletons == @totals.values().count(total => total == 2)
+  claim result.individuals == sum_of(@totals)
+  claim result.singletons == abundances(@totals).count(total => total == 1)
+  claim result.doubletons == abundances(@totals).count(total => total == 2)
   claim (result.chao1 is none) == @totals.is_empty()
-  claim if result.chao1 is some(found) { chao1.is_chao1(found.estimate.units, @totals.values()) }
+  claim if result.chao1 is some(found) { chao1.is_chao1(found.estimate.units, abundances(@totals)) }
 
   // **The estimate is never below the number of species observed,** and nor is its interval.
   claim if result.chao1 is some(found) { found.estimate.units >= 100 * result.observed_species }
@@ -144,7 +154,7 @@ pub fn Survey.richness(self) -> Richness {
   // **The curve never decreases, and ends at the number of species observed.**
   claim is_rising(result.curve) and end_of(result.curve) == result.observed_species
 
-  totals = @totals.values()
+  totals = @totals.values().map(tally => tally.individuals)
   Richness {
     nights: @curve.size,
     trap_nights: @curve.last()?.trap_nights else 0,
@@ -157,7 +167,40 @@ pub fn Survey.richness(self) -> Richness {
   }
 }
 
+// `nights` counts the dates on which the species was caught, however many traps caught it.
+pub data Observed is Json {
+  species: Text,
+  individuals: Int,
+  nights: Int,
+  first_night: Date,
+  last_night: Date,
+}
+
+// The list is in order of the names' code points, which is that of their bytes.
+pub fn Survey.species_list(self) -> List<Observed> {
+  var items = @totals.map((species, tally) => Observed {
+    species,
+    individuals: tally.individuals,
+    nights: tally.nights,
+    first_night: tally.first_night,
+    last_night: tally.last_night,
+  })
+
+  items.sort_by(item => item.species[..])
+  items
+}
+
 // ## The claims' terms
+
+spec fn total_of(species: Text, totals: Map<Text, Tally>) -> Int {
+  totals.get(species)?.individuals else 0
+}
+
+spec fn abundances(totals: Map<Text, Tally>) -> [Int] {
+  totals.values().map(tally => tally.individuals)
+}
+
+spec fn sum_of(totals: Map<Text, Tally>) -> Int { totals.values().sum(tally => tally.individuals) }
 
 // Each point is for a later night than the one before it, and has no fewer species.
 spec fn is_rising(curve: [Point]) -> Bool {
@@ -214,7 +257,7 @@ proof fn later_catch(catches: [Catch], added: Catch, curve: [Point]) {
   }
 }
 
-proof fn as_many_as_keys(totals: Map<Text, Int>, species: SpecSet<Text>) {
+proof fn as_many_as_keys(totals: Map<Text, Tally>, species: SpecSet<Text>) {
   require SpecSet.of(totals.keys()) == species
   claim totals.size == species.size()
 }
