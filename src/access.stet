@@ -15,9 +15,9 @@ import server/verbs
 // ## Callers
 
 // In order of rank, since the library knows a role by its number. A researcher reads results, an
-// ecologist also sets up sites and traps, and an admin also decides who is a member. An owner
-// is an admin who has been named in the settings, and outranks the others so as to be able to
-// remove them.
+// ecologist also sets up sites and traps and corrects names, and an admin also decides who is a
+// member. An owner is an admin who has been named in the settings, and outranks the others so as to
+// be able to remove them.
 pub type Role = researcher | ecologist | admin | owner
 pub Role is Json
 
@@ -105,4 +105,18 @@ pub fn reports_of(site_id: Int) -> sql.Rows<Reports> {
 
 pub fn own_reports(controller: Controller) -> sql.Writable<Reports, sql.Everyone> {
   Reports.rows().restrict_to("trap_id = {controller.trap_id}")
+}
+
+pub type Corrections {}
+Corrections is tables.Shared { name = "correction" }
+
+pub Corrections is row_ids.Table {
+  Key = Int
+  fn column() -> row_ids.Column { Corrections.whole().ids_in("id") }
+}
+
+pub fn corrections() -> sql.Rows<Corrections> { Corrections.rows().read_only() }
+
+pub fn editable_corrections(_: Ecologist) -> sql.Writable<Corrections, sql.Everyone> {
+  Corrections.rows()
 }

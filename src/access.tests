@@ -5,8 +5,8 @@ import server/scenarios { TestClient, anonymous, as_user, fill_in_path, served_r
 import server/test_db
 import server/two_worlds
 import ./helpers {
-  add_controller, add_member, add_site, add_trap, ask_for_key, dead_bulb, id_of, log_in, named,
-  password_of, try_log_in, upload, with_key, with_server,
+  add_controller, add_member, add_site, add_trap, ask_for_key, correct, dead_bulb, id_of, log_in,
+  named, password_of, try_log_in, upload, with_key, with_server,
 }
 
 with scenarios
@@ -29,11 +29,14 @@ const audiences: List<(Text, Audience)> = [
   ("GET /sites/:site_id/reports", :at_least(:researcher)),
   ("GET /sites", :at_least(:researcher)),
   ("GET /sites/:site_id/traps", :at_least(:researcher)),
+  ("GET /corrections", :at_least(:researcher)),
   ("POST /password", :at_least(:researcher)),
   ("POST /sites", :at_least(:ecologist)),
   ("POST /sites/:site_id/traps", :at_least(:ecologist)),
   ("POST /traps/:trap_id/key", :at_least(:ecologist)),
   ("DELETE /traps/:trap_id/key", :at_least(:ecologist)),
+  ("POST /corrections", :at_least(:ecologist)),
+  ("DELETE /corrections/:id", :at_least(:ecologist)),
   ("POST /members", :at_least(:admin)),
   ("GET /members", :at_least(:admin)),
   ("DELETE /members/:id", :at_least(:admin)),
@@ -91,7 +94,7 @@ test "each route lets in the callers that it's for, and turns away all others" {
           expect (route, caller, status) == (route, caller, expected)
         } else {
           // Whoever is let in may still be told that a body is missing, or that there's no
-          // member 1.
+          // member or correction 1.
           expect (route, caller, status) is (_, _, 200 | 204 | 400 | 404)
         }
       }
@@ -154,6 +157,8 @@ fn set_up_team(name: Str) -> Customer {
   upload(controller, "2026-06-01", json.object().put("failure", "{name} in the funnel").finish())
   upload(controller, "2026-06-02", `{"counts": {"a": 1, "b": 1, "c": 2}}`)
   upload(add_controller(root, site, "{name} glade"), "2026-06-01", `{"counts": {"a": 1}}`)
+  _ = correct(root, "{name} moth", "a")
+  _ = correct(root, "{name} beetle", none)
 
   admin = add_member("{name}-admin", "admin")
   ecologist = add_member("{name}-ecologist", "ecologist")
@@ -166,9 +171,13 @@ fn set_up_team(name: Str) -> Customer {
       ([controller], "select * from report where trap_id <> {trap_id}"),
       ([researcher, controller], "select * from site"),
       ([researcher, controller], "select * from trap"),
+      ([researcher, controller], "select * from correction"),
       ([researcher, controller], "select id, holder from st_key"),
     ],
-    never_sees: [([controller], "select name from site")],
+    never_sees: [
+      ([controller], "select name from site"),
+      ([controller], "select name from correction"),
+    ],
   }
 }
 

@@ -71,5 +71,11 @@ pub Migrations is db.Schema {
         for each row execute function place_member()
         """,
     ).ignorable(),
+
+    // A name whose `counts_as` is null is excluded.
+    db.step(
+      "create_correction",
+      "create table correction (id bigserial primary key, name text not null unique, counts_as text)",
+    ),
   ]
 }

@@ -85,6 +85,23 @@ pub fn catch_of(moths: Int) -> Text {
   json.object().object("counts", json.object().put("a", moths)).finish()
 }
 
+// If `counts_as` is none, the name is excluded.
+pub fn correction_of(name: Str, counts_as: Str?) -> Text {
+  other = counts_as else return json.object().put("name", name).put("exclude", true).finish()
+  json.object().put("name", name).put("counts_as", other).finish()
+}
+
+pub fn try_correct(ecologist: TestClient, name: Str, counts_as: Str?) -> Reply {
+  ecologist.post("/corrections", correction_of(name, counts_as))
+}
+
+// Returns the new correction's path.
+pub fn correct(ecologist: TestClient, name: Str, counts_as: Str?) -> Text {
+  reply = try_correct(ecologist, name, counts_as)
+  expect reply.status() == 201
+  "/corrections/{reply.int_at("id")}"
+}
+
 // Returns a download's rows, each with | between its cells.
 pub fn sheet_at(member: TestClient, path: Str) -> List<Text> {
   reply = member.get(path)
@@ -110,5 +127,6 @@ pub table names_taken_by(route: Str) -> List<Text> {
   "GET /sites/:site_id/reports"      => ["from", "to", "after", "limit"]
   "GET /sites"                       => ["after", "limit"]
   "GET /sites/:site_id/traps"        => ["after", "limit"]
+  "GET /corrections"                 => ["after", "limit"]
   else                               => []
 }

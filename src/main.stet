@@ -15,6 +15,7 @@ import server/session_sql
 import server/slots
 import ./access { Role }
 import ./accounts
+import ./corrections
 import ./database
 import ./reports
 import ./results
@@ -28,9 +29,19 @@ claim before http.Router.adds(_, route, _) {
 
 // **Only these functions write, and only an upload reaches a trap's own reports.** A new function
 // that writes has to be listed here.
-claim never uses Db.write except [reports.save, sites.add_site, traps.add_trap]
+claim never uses Db.write except [
+  reports.save,
+  sites.add_site,
+  traps.add_trap,
+  corrections.add_correction,
+  corrections.remove_correction,
+]
+
 claim never uses access.own_reports except [reports.save]
 claim never uses reports.save except [reports.upload]
+
+// **Corrections are only changed under their lock.**
+claim never uses access.editable_corrections except [corrections.begin_change]
 
 // **Only a removal sets aside the library's rule about who outranks whom.**
 claim never uses members.allowed_by_app except [accounts.remove_member]
@@ -46,6 +57,7 @@ fn add_routes(edit router: http.Router<Text>) {
   sites.add_routes(edit router)
   traps.add_routes(edit router)
   reports.add_routes(edit router)
+  corrections.add_routes(edit router)
   results.add_routes(edit router)
   router.health("/healthz", () => true)
 }

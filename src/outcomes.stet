@@ -57,7 +57,7 @@ pub spec fn is_renaming(counts: Counts, sent: Counts) -> Bool {
 
 // Returns the name in lower case, with one space between its words. Returns none if it's too long
 // or blank, or has a character that can't be seen.
-fn standard_name(name: Str) -> Text? {
+pub fn standard_name(name: Str) -> Text? {
   if name.size > max_name_bytes { return none }
 
   var spaced = ""
