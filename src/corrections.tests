@@ -1,9 +1,11 @@
 import keys { FakeKeys }
 import tasks
-import server/scenarios { TestClient, kill, set_peer, start }
+import server/scenarios { Reply, TestClient, kill, set_peer, start }
 import ./helpers {
   add_member, behind_the_servers_back, correct, correction_of, log_in, try_correct, with_server,
+  with_trap, add_site, add_controller, upload, dead_bulb, sheet_at,
 }
+import ./survey
 
 with scenarios
 with Keys, KeyChecks = FakeKeys.with_keys([("DATABASE_URL", "".bytes)])
@@ -142,5 +144,149 @@ test "a project has up to 10,000 corrections, even if the last are sent at the s
 
     expect root.delete("/corrections/1").status() == 204
     _ = correct(root, "d", none)
+  })
+}
+
+// ## What they change
+
+const wood = "/sites/1"
+const fen = "/sites/2"
+
+// Sets up the two sites, and returns Fen's trap.
+fn upload_wood_and_fen() -> TestClient {
+  root = log_in("root")
+  for name in ["Wood", "Fen"] { _ = add_site(root, name) }
+  (a, b) = (add_controller(root, wood, "A"), add_controller(root, wood, "B"))
+  upload(
+    a,
+    "2026-06-01",
+    `{"counts": {"Noctua pronuba": 5, "Biston betularia": 1, "Peppered Moth": 1, "unidentified": 3}}`,
+  )
+  upload(b, "2026-06-01", `{"counts": {"Triphaena pronba": 1, "Deilephila elpenor": 1}}`)
+  upload(a, "2026-06-02", dead_bulb)
+  upload(a, "2026-06-03", `{"counts": {"unidentified": 1, "Xestia c-nigrum": 0}}`)
+  upload(b, "2026-06-04", `{"counts": {"Triphaena pronuba": 2, "Arctia caja": 1}}`)
+
+  trap = add_controller(root, fen, "A")
+  upload(trap, "2026-06-01", `{"counts": {"Peppered Moth": 1, "Biston betularia": 1}}`)
+  trap
+}
+
+// Returns those fields of a site's richness, with spaces between them.
+fn figures(member: TestClient, site: Str, fields: Str, query: Str = "") -> Text {
+  found = member.get("{site}/richness{query}")
+  fields.words().map(field => found.json_at(field)).join(" ")
+}
+
+// Returns each species' name, moths and nights.
+fn species_of(member: TestClient, site: Str) -> List<Text> {
+  json.decode<SpeciesList>(member.get("{site}/species").body).items
+    .map(item => { "{item.species} {item.individuals} {item.nights}" })
+}
+
+data SpeciesList is Json { items: List<survey.Observed> }
+
+fn all_results(member: TestClient, site: Str) -> List<Text> {
+  ["richness", "curve.csv", "estimate.csv", "species", "species.csv"].map(route => {
+    member.get("{site}/{route}").body
+  })
+}
+
+const totals = "nights trap_nights individuals excluded observed_species chao1.estimate"
+const species_headings = "site|species|individuals|nights|first_night|last_night"
+
+test "names are corrected at every site, past and future, until the corrections are removed" {
+  with_server(() => {
+    fen_trap = upload_wood_and_fen()
+    (eco, rae) = (add_member("eco", "ecologist"), add_member("rae", "researcher"))
+    as_uploaded = all_results(rae, wood)
+    reports = [wood, fen].map(site => rae.get("{site}/reports").body)
+    expect figures(rae, wood, totals) == "3 4 16 0 8 13.00"
+    expect species_of(rae, wood) == [
+      "arctia caja 1 1",
+      "biston betularia 1 1",
+      "deilephila elpenor 1 1",
+      "noctua pronuba 5 1",
+      "peppered moth 1 1",
+      "triphaena pronba 1 1",
+      "triphaena pronuba 2 1",
+      "unidentified 4 2",
+    ]
+    expect figures(rae, fen, "observed_species chao1.estimate") == "2 3.00"
+
+    // A synonym
+    peppered = correct(eco, "PEPPERED  Moth", "Biston betularia")
+    rarity = "individuals observed_species singletons doubletons chao1.estimate"
+    expect figures(rae, wood, rarity) == "16 7 3 2 8.00"
+    expect figures(rae, fen, rarity) == "2 1 0 1 1.00"
+    expect [wood, fen].map(site => rae.get("{site}/reports").body) == reports
+    expect reports.all(listed => listed.contains("peppered moth"))
+
+    // A chain, and an exclusion
+    misspelled = correct(eco, "Triphaena pronba", "Triphaena pronuba")
+    revised = correct(eco, "Triphaena pronuba", "Noctua pronuba")
+    expect figures(rae, wood, "observed_species chao1.estimate") == "5 5.50"
+    unidentified = correct(eco, "unidentified", none)
+    expect figures(rae, wood, totals) == "3 4 12 4 4 4.50"
+    expect sheet_at(rae, "{wood}/curve.csv")[1..]
+      == ["Wood|2026-06-01|1|2|9|3", "Wood|2026-06-03|2|3|9|3", "Wood|2026-06-04|3|4|12|4"]
+    expect sheet_at(rae, "{wood}/estimate.csv").map(row => row.cut_last('|').1 else "")
+      == ["excluded", "4"]
+
+    // The list, in ranges
+    expect sheet_at(rae, "{wood}/species.csv") == [
+      species_headings,
+      "Wood|arctia caja|1|1|2026-06-04|2026-06-04",
+      "Wood|biston betularia|2|1|2026-06-01|2026-06-01",
+      "Wood|deilephila elpenor|1|1|2026-06-01|2026-06-01",
+      "Wood|noctua pronuba|8|2|2026-06-01|2026-06-04",
+    ]
+    expect sheet_at(rae, "{wood}/species.csv?from=2026-06-02")[1..] == [
+      "Wood|arctia caja|1|1|2026-06-04|2026-06-04",
+      "Wood|noctua pronuba|2|1|2026-06-04|2026-06-04",
+    ]
+    third = "?from=2026-06-03&to=2026-06-03"
+    expect rae.get("{wood}/species{third}").body == `{"items":[]}`
+    expect sheet_at(rae, "{wood}/species.csv{third}") == [species_headings]
+    expect figures(rae, wood, "nights individuals excluded chao1", third) == "1 0 1 null"
+
+    // Refusals
+    corrected = all_results(rae, wood)
+    expect conflict(eco, "Noctua pronuba", "Triphaena pronba") == "loop"
+    expect conflict(eco, "Arctia caja", "arctia  CAJA") == "loop"
+    expect conflict(eco, "peppered moth", none) == "already_corrected"
+    expect try_correct(rae, "x", "y").status() == 403 and rae.delete(revised).status() == 403
+    expect corrected_names(rae)
+      == ["peppered moth", "triphaena pronba", "triphaena pronuba", "unidentified"]
+    expect all_results(rae, wood) == corrected
+
+    // A later upload, and a restart
+    indet = correct(eco, "indet.", "unidentified")
+    upload(fen_trap, "2026-06-02", `{"counts": {"Indet.": 2, "Triphaena pronba": 1}}`)
+    expect figures(rae, fen, "nights individuals excluded") == "2 3 2"
+    expect species_of(rae, fen) == ["biston betularia 2 1", "noctua pronuba 1 1"]
+    before_restart = all_results(rae, fen)
+    kill()
+    start([])
+    expect all_results(rae, fen) == before_restart and all_results(rae, wood) == corrected
+
+    // Removals
+    expect eco.delete(revised).status() == 204 and eco.delete(revised).status() == 404
+    expect figures(rae, wood, "observed_species chao1.estimate") == "5 5.50"
+    expect species_of(rae, wood)[3..] == ["noctua pronuba 5 1", "triphaena pronuba 3 2"]
+    for path in [peppered, misspelled, unidentified, indet] {
+      expect eco.delete(path).status() == 204
+    }
+
+    expect all_results(rae, wood) == as_uploaded
+  })
+}
+
+test "an upload may have two names for one species, each with as many moths as a count can be" {
+  with_trap((root, site, trap) => {
+    _ = correct(root, "a", "b")
+    upload(trap, "2026-06-01", `{"counts": {"a": 1000000000, "b": 1000000000}}`)
+    upload(trap, "2026-06-02", `{"counts": {"a": 0}}`)
+    expect species_of(root, site) == ["b 2000000000 1"]
   })
 }

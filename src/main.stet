@@ -40,7 +40,7 @@ claim never uses Db.write except [
 claim never uses access.own_reports except [reports.save]
 claim never uses reports.save except [reports.upload]
 
-// **Corrections are only changed under their lock.**
+// **Corrections are only changed under their lock,** by a commit that ends all cached results.
 claim never uses access.editable_corrections except [corrections.begin_change]
 
 // **Only a removal sets aside the library's rule about who outranks whom.**

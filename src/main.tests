@@ -319,7 +319,7 @@ test "a site's results cover its own nights, in date order" {
     upload(elsewhere, "2026-06-02", `{"counts": {"x": 1}}`)
 
     expected = [
-      `{"nights":3,"trap_nights":3,"individuals":10,"observed_species":5,`,
+      `{"nights":3,"trap_nights":3,"individuals":10,"excluded":0,"observed_species":5,`,
       `"singletons":3,"doubletons":1,"chao1":{"estimate":6.50,"lower_95":5.15,"upper_95":20.08},`,
       `"curve":[{"night":"2026-06-01","trap_nights":1,"individuals":6,"species":3},`,
       `{"night":"2026-06-03","trap_nights":2,"individuals":6,"species":3},`,
@@ -393,8 +393,10 @@ test "a member downloads the curve and the estimate" {
 
     [headings, values] = sheet_at(rae, "{site}/estimate.csv?to=2026-06-30") else panic("two rows")
     expect headings.starts_with("site|from|to|nights|trap_nights|individuals|observed_species|")
-    expect headings.ends_with("|observed_species|singletons|doubletons|chao1|lower_95|upper_95")
-    expect values == "Wytham||2026-06-30|3|3|10|5|3|1|6.50|5.15|20.08"
+    expect headings.ends_with(
+      "|observed_species|singletons|doubletons|chao1|lower_95|upper_95|excluded"
+    )
+    expect values == "Wytham||2026-06-30|3|3|10|5|3|1|6.50|5.15|20.08|0"
 
     for name in ["curve.csv", "estimate.csv"] {
       for other in [trap, anonymous()] { expect other.get("{site}/{name}").status() == 401 }
@@ -422,7 +424,7 @@ test "a missing estimate is blank, and a site's name can't run as a formula" {
     root = log_in("root")
     site = add_site(root, `=SUM(1,"2")`)
     upload(add_controller(root, site, "North"), "2026-06-01", `{"counts": {}}`)
-    expect sheet_at(root, "{site}/estimate.csv")[1] == `'=SUM(1,"2")|||1|1|0|0|0|0|||`
+    expect sheet_at(root, "{site}/estimate.csv")[1] == `'=SUM(1,"2")|||1|1|0|0|0|0||||0`
     expect sheet_at(root, "{site}/curve.csv")[1] == `'=SUM(1,"2")|2026-06-01|1|1|0|0`
   })
 }

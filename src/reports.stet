@@ -9,6 +9,7 @@ import server/http { SignedIn }
 import server/owned
 import server/verbs { Verbs }
 import ./access { Controller, Member, Reports }
+import ./corrections
 import ./outcomes { Counts, Outcome }
 import ./query { Only }
 import ./results
@@ -176,7 +177,8 @@ fn list_reports(_: Member, edit tx: Tx, site_id: Int, query: Only<PagedRange>) -
   page_of_reports(edit tx, site_id, query.value.range.value, query.value.paging.value.page())
 }
 
-// Adds up all of a site's reports in the range. `tx` has to be a snapshot, so that the pages agree.
+// Adds up all of a site's reports in the range, under their corrected names. `tx` has to be a
+// snapshot, so that the pages and the corrections agree.
 pub fn survey_of(edit tx: Tx, site_id: Int, range: Range) -> Survey {
   // **It reads the pages for this site and range, in turn, from the first to the last.**
   claim before page_of_reports(_, site, nights, wanted) {
@@ -188,7 +190,8 @@ pub fn survey_of(edit tx: Tx, site_id: Int, range: Range) -> Survey {
   // **Each of their reports that has counts is added once,** and nothing else is.
   claim if succeeds { identical(result.catches, catches_in(reports_read())) }
 
-  var survey = Survey(), wanted = db.PageRequest { limit: page_size }
+  var survey = Survey(corrections.read_chains(edit tx))
+  var wanted = db.PageRequest { limit: page_size }
   var previous: (Date, Int)? = none
   loop {
     invariant is_next_page(wanted.after)

@@ -112,6 +112,7 @@ fn download_estimate(_: Member, site_id: Int, range: Only<Range>) -> http.Respon
     ("chao1", cell(found.chao1?.estimate)),
     ("lower_95", cell(found.chao1?.lower_95)),
     ("upper_95", cell(found.chao1?.upper_95)),
+    ("excluded", "{found.excluded}"),
   ]
 
   var sheet = csv.Writer.for_people(',', [:words])
@@ -144,7 +145,8 @@ fn cell<T: Shown>(value: T?) -> Text {
 }
 
 // ## The cache
-// Its entries belong to a site's id, and last until `forget` is called for that site.
+// Its entries belong to a site's id, and last until `forget` is called for that site, or
+// `forget_all` is.
 
 // A list of species can be far larger than the richness, so each has an entry of its own.
 pub type Topic = richness | species
@@ -193,4 +195,11 @@ pub fn forget(edit tx: Tx, site_id: Int) {
   claim cached.forget<ResultsIn, Text>(owner: "{site_id}") called
 
   cached.forget<ResultsIn, Text>(edit tx, "{site_id}")
+}
+
+// The same, for every site.
+pub fn forget_all(edit tx: Tx) {
+  claim cached.forget_everyones<ResultsIn, Text> called
+
+  cached.forget_everyones<ResultsIn, Text>(edit tx)
 }

@@ -61,7 +61,7 @@ fn expected_rows(worked: [Sent]) -> (List<Text>, Text) {
   moths = moths_in(worked)
   totals = Set.of(moths).map(kind => moths.count(moth => moth == kind))
   (f1, f2) = (totals.count(total => total == 1), totals.count(total => total == 2))
-  (curve, "{running_totals(worked)}|{f1}|{f2}|{cells_of(chao1.estimate(totals))}")
+  (curve, "{running_totals(worked)}|{f1}|{f2}|{cells_of(chao1.estimate(totals))}|0")
 }
 
 // Returns the species list's rows, from the species onward.
@@ -110,7 +110,8 @@ fn check_answers(member: TestClient, latest: [Sent], question: Question) {
     found.singletons,
     found.doubletons,
   ]
-  expect "{counts.map(count => "{count}").join("|")}|{cells_of(found.chao1)}" == estimate
+  expect "{counts.map(count => "{count}").join("|")}|{cells_of(found.chao1)}|{found.excluded}"
+    == estimate
 
   species = expected_species(worked)
   expect sheet_at(member, question.path("species.csv"))[1..] == species.map(row => "{site}|{row}")

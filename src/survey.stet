@@ -2,8 +2,9 @@
 // list of species.
 import json { Json }
 import time { Date }
+import ./chains { Chains }
 import ./chao1
-import ./outcomes { Counts, Outcome }
+import ./outcomes { Count, Counts, Outcome }
 
 // The running totals at the end of a night on which at least one trap worked.
 pub data Point { night: Date, trap_nights: Int, individuals: Int, species: Int }
@@ -14,10 +15,12 @@ pub data Catch { night: Date, counts: Counts }
 // A species' moths, and the dates on which any trap caught some.
 data Tally { individuals: Int, nights: Int, first_night: Date, last_night: Date }
 
-// `totals` has each species that has been caught. `catches` is all that has been added, which only
-// proofs see.
+// `totals` has each species that has been caught, once names are corrected by `chains`. `catches`
+// is all that has been added, which only proofs see.
 pub type Survey {
+  pub readonly chains: Chains,
   totals: Map<Text, Tally> = Map(),
+  excluded: Int = 0,
   curve: List<Point> = [],
   pub readonly catches: ProofOnly<List<Catch>> = proof_only([]),
 }
@@ -26,8 +29,10 @@ pub type Survey {
   claim individuals_of(@curve) == sum_of(@totals)
 
   // **The totals and every point are those of the catches,** however many there have been.
-  claim every species: Text { total_of(species, @totals) == moths_of(species, @catches) }
-  claim every point in @curve { is_total_of(point, up_to(point.night, @catches)) }
+  claim every species: Text {
+    total_of(species, @totals) == moths_of(species, @catches, @chains)
+  }
+  claim every point in @curve { is_total_of(point, up_to(point.night, @catches), @chains) }
 
   // **The curve has a point for each night on which a trap worked, and for no other.**
   claim every caught in @catches {
@@ -39,12 +44,12 @@ pub type Survey {
   }
 
   claim every caught in @catches { @curve.last() is some(last) and caught.night <= last.night }
-  claim SpecSet.of(@totals.keys()) == species_in(@catches)
+  claim SpecSet.of(@totals.keys()) == species_in(@catches, @chains)
 
-pub fn Survey.new() -> Survey {
+pub fn Survey.new(take chains: Chains) -> Survey {
   claim result.totals.is_empty() and result.curve.is_empty() and result.catches.is_empty()
 
-  Survey {}
+  Survey { chains }
 }
 
 pub fn Survey.add(edit self, night: Date, outcome: Outcome) {
@@ -60,7 +65,8 @@ pub fn Survey.add(edit self, night: Date, outcome: Outcome) {
 
   claim if outcome is :counts(counts) {
     every species: Text {
-      total_of(species, @totals) == total_of(species, old @totals) + (counts.get(species) else 0)
+      total_of(species, @totals)
+        == total_of(species, old @totals) + counted_as(species, counts, @chains)
     }
   }
 
@@ -70,11 +76,11 @@ pub fn Survey.add(edit self, night: Date, outcome: Outcome) {
   // **It adds one trap-night, and its moths,** to that point.
   claim if outcome is :counts(counts) {
     trap_nights_of(@curve) == trap_nights_of(old @curve) + 1
-      and individuals_of(@curve) == individuals_of(old @curve) + counts.values().sum()
+      and individuals_of(@curve) == individuals_of(old @curve) + included_in(counts, @chains)
   }
 
   :counts(counts) = outcome else return
-  prove if @curve.last() is some(last) { is_total_of(last, @catches) } by {
+  prove if @curve.last() is some(last) { is_total_of(last, @catches, @chains) } by {
     filter_all(@catches, caught => caught.night <= @curve[@curve.size - 1].night)
   }
 
@@ -85,33 +91,42 @@ pub fn Survey.add(edit self, night: Date, outcome: Outcome) {
   }
 
   prove point.trap_nights == @catches.size
-  prove point.individuals == @catches.sum(caught => caught.counts.values().sum())
-  add_counts(edit @totals, night, counts)
+  prove point.individuals == @catches.sum(caught => included_in(caught.counts, @chains))
+  excluded = add_counts(edit @totals, night, counts, @chains)
+  @excluded += excluded
   point.trap_nights += 1
-  point.individuals += counts.values().sum()
+  point.individuals += counts.values().sum() - excluded
   point.species = @totals.size
   @curve.push(point)
 
   proof later_catch(@catches, Catch { night, counts }, old @curve)
   @catches = proof_only(@catches + [Catch { night, counts }])
-  prove SpecSet.of(@totals.keys()) == species_in(@catches)
-  proof as_many_as_keys(@totals, species_in(@catches))
-  prove is_total_of(point, up_to(night, @catches))
+  prove SpecSet.of(@totals.keys()) == species_in(@catches, @chains)
+  proof as_many_as_keys(@totals, species_in(@catches, @chains))
+  prove is_total_of(point, up_to(night, @catches), @chains)
 }
 
-fn add_counts(edit totals: Map<Text, Tally>, night: Date, counts: Counts) {
+// Returns the number of moths that were excluded.
+fn add_counts(edit totals: Map<Text, Tally>, night: Date, counts: Counts, chains: Chains) -> Int {
   proved require every _, tally in totals { tally.individuals >= 1 }
   claim every _, tally in totals { tally.individuals >= 1 }
   claim every species: Text {
-    total_of(species, totals) == total_of(species, old totals) + (counts.get(species) else 0)
+    total_of(species, totals) == total_of(species, old totals) + counted_as(species, counts, chains)
   }
 
-  claim sum_of(totals) == sum_of(old totals) + counts.values().sum()
+  claim sum_of(totals) == sum_of(old totals) + included_in(counts, chains)
   claim totals.size >= (old totals).size
-  claim SpecSet.of(totals.keys()) == SpecSet.of((old totals).keys()).union(species_caught(counts))
+  claim SpecSet.of(totals.keys())
+    == SpecSet.of((old totals).keys()).union(species_caught(counts.entry_list(), chains))
 
-  for species, count in counts {
+  var excluded = 0
+  for name, count in counts {
     if count == 0 { continue }
+
+    species = chains.species_of(name) else {
+      excluded += count
+      continue
+    }
 
     first = Tally { individuals: 0, nights: 1, first_night: night, last_night: night }
     edit tally = totals.get_or_insert(species, first)
@@ -121,13 +136,17 @@ fn add_counts(edit totals: Map<Text, Tally>, night: Date, counts: Counts) {
       tally.last_night = night
     }
   }
+
+  excluded
 }
 
 // `nights` counts the dates on which a trap worked, and `trap_nights` counts each such trap.
+// The moths that are `excluded` are in none of the other numbers.
 pub data Richness {
   nights: Int,
   trap_nights: Int,
   individuals: Int,
+  excluded: Int,
   observed_species: Int,
   singletons: Int,
   doubletons: Int,
@@ -159,6 +178,7 @@ pub fn Survey.richness(self) -> Richness {
     nights: @curve.size,
     trap_nights: @curve.last()?.trap_nights else 0,
     individuals: @curve.last()?.individuals else 0,
+    excluded: @excluded,
     observed_species: totals.size,
     singletons: totals.count(total => total == 1),
     doubletons: totals.count(total => total == 2),
@@ -225,23 +245,40 @@ spec fn up_to(night: Date, catches: [Catch]) -> [Catch] {
   catches.filter(caught => caught.night <= night)
 }
 
-spec fn is_total_of(point: Point, catches: [Catch]) -> Bool {
+spec fn is_total_of(point: Point, catches: [Catch], chains: Chains) -> Bool {
   point.trap_nights == catches.size
-    and point.individuals == catches.sum(caught => caught.counts.values().sum())
-    and point.species == species_in(catches).size()
+    and point.individuals == catches.sum(caught => included_in(caught.counts, chains))
+    and point.species == species_in(catches, chains).size()
 }
 
-spec fn moths_of(species: Text, catches: [Catch]) -> Int {
-  catches.sum(caught => caught.counts.get(species) else 0)
+spec fn moths_of(species: Text, catches: [Catch], chains: Chains) -> Int {
+  catches.sum(caught => counted_as(species, caught.counts, chains))
 }
 
-spec fn species_in(catches: [Catch]) -> SpecSet<Text> {
+spec fn counted_as(species: Text, counts: Counts, chains: Chains) -> Int {
+  counts.entry_list()
+    .sum(entry => if chains.species_of(entry.key) == species { entry.value } else { 0 })
+}
+
+spec fn included_in(counts: Counts, chains: Chains) -> Int {
+  counts.entry_list()
+    .sum(entry => if chains.species_of(entry.key) is none { 0 } else { entry.value })
+}
+
+spec fn species_in(catches: [Catch], chains: Chains) -> SpecSet<Text> {
   last = catches.last() else return SpecSet<Text>()
-  species_in(catches[..catches.size - 1]).union(species_caught(last.counts))
+  species_in(catches[..catches.size - 1], chains)
+    .union(species_caught(last.counts.entry_list(), chains))
 }
 
-spec fn species_caught(counts: Counts) -> SpecSet<Text> {
-  SpecSet.of(counts.keys()).filter(species => (counts.get(species) else 0) > 0)
+spec fn species_caught(entries: [MapEntry<Text, Count>], chains: Chains) -> SpecSet<Text> {
+  last = entries.last() else return SpecSet<Text>()
+  earlier = species_caught(entries[..entries.size - 1], chains)
+  if last.value > 0 and chains.species_of(last.key) is some(species) {
+    earlier.with_key(species)
+  } else {
+    earlier
+  }
 }
 
 // ## Lemmas

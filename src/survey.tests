@@ -11,7 +11,7 @@ fn failed(day: Int) -> Report {
 }
 
 fn richness_of(reports: [Report]) -> Richness {
-  var survey = Survey()
+  var survey = Survey(Chains(Map()))
   for report in reports { survey.add(report.night, report.outcome) }
   survey.richness()
 }
