@@ -1,9 +1,9 @@
 import keys { FakeKeys }
 import tasks
-import server/scenarios { Reply, TestClient, kill, set_peer, start }
+import server/scenarios { Reply, TestClient, becomes_true, kill, set_peer, start }
 import ./helpers {
   add_member, behind_the_servers_back, correct, correction_of, log_in, try_correct, with_server,
-  with_trap, add_site, add_controller, upload, dead_bulb, sheet_at,
+  with_trap, add_site, catch_of, individuals, add_controller, upload, dead_bulb, sheet_at,
 }
 import ./survey
 
@@ -288,5 +288,34 @@ test "an upload may have two names for one species, each with as many moths as a
     upload(trap, "2026-06-01", `{"counts": {"a": 1000000000, "b": 1000000000}}`)
     upload(trap, "2026-06-02", `{"counts": {"a": 0}}`)
     expect species_of(root, site) == ["b 2000000000 1"]
+  })
+}
+
+test "whatever fails as a correction is added or removed, the results match the list" {
+  set_time_limit(120s)
+  is_removal = each(false, true)
+  with_trap((root, site, trap) => {
+    upload(trap, "2026-06-01", catch_of(1))
+    if is_removal { _ = correct(root, "a", none) }
+    _ = individuals(root, site)
+
+    reply = simulate(() => {
+      if is_removal { root.delete("/corrections/1") } else { try_correct(root, "a", none) }
+    })
+
+    expect becomes_true(5m, () => root.get("/corrections").end is :status(200))
+    is_excluded = corrected_names(root) == ["a"]
+    if reply.end is :status(201 | 204) { expect is_excluded == not is_removal }
+    expect individuals(root, site) == if is_excluded { 0 } else { 1 }
+
+    // The lock isn't left held.
+    _ = correct(root, "b", none)
+  })
+}
+
+test "a correction that's sent again under its idempotency key gets the same reply" {
+  with_server(() => {
+    root = log_in("root").with_header("idempotency-key", "the first try")
+    expect correct(root, "a", "b") == correct(root, "a", "b")
   })
 }

@@ -7,7 +7,7 @@ import server/db
 import server/scenarios { TestClient, set_peer, wait }
 import server/test_db
 import ./helpers {
-  add_controller, add_member, ask_for_key, behind_the_servers_back, catch_of, dead_bulb,
+  add_controller, add_member, ask_for_key, behind_the_servers_back, catch_of, correct, dead_bulb,
   individuals, password_of, upload, with_key, with_trap,
 }
 
@@ -35,17 +35,21 @@ fn staggered<A: Owned, B: Owned>(
   )
 }
 
-// ## An upload and a read
+// ## A change and a read
+
+// These reports have no moths, and make a read of site 1 last for five pages.
+fn make_reads_long() {
+  behind_the_servers_back(db.unchecked("""
+    insert into report (site_id, night, trap_id, counts, received_at)
+    select 1, date '2026-06-01' + n, 1, '\{}', now() from generate_series(1, 110) n
+    """))
+  set_peer("sql", :slow(round_trip))
+}
 
 test "wherever an upload falls in a long read, the reads that follow it include it" {
   set_time_limit(120s)
   with_trap((root, site, trap) => {
-    // These have no moths, and make the read last for five pages.
-    behind_the_servers_back(db.unchecked("""
-      insert into report (site_id, night, trap_id, counts, received_at)
-      select 1, date '2026-06-01' + n, 1, '\{}', now() from generate_series(1, 110) n
-      """))
-    set_peer("sql", :slow(round_trip))
+    make_reads_long()
 
     var overlapping = Set<Int>()
     for lag in -10..=20 {
@@ -67,6 +71,48 @@ test "wherever an upload falls in a long read, the reads that follow it include 
 
     // The sweep was wide enough for each of them to come first.
     expect overlapping == Set.of([1, 2])
+  })
+}
+
+// Both show whether the one moth that was caught is excluded.
+type Route = richness | species
+
+fn is_counted(member: TestClient, shown: Route) -> Bool {
+  match shown {
+    :richness => individuals(member, "/sites/1") == 1
+    :species => member.get("/sites/1/species").int_at("items.size") == 1
+  }
+}
+
+test "wherever a correction comes or goes in a long read, the reads that follow it show that" {
+  set_time_limit(5m)
+  (shown, is_removal) = (each(Route.all), each(false, true))
+  with_trap((root, _, trap) => {
+    upload(trap, "2026-06-01", catch_of(1))
+    make_reads_long()
+
+    var overlapping = Set<Bool>()
+    for lag in -16..=20 {
+      // This ends the last round's results, so the first read has to work them out.
+      exclusion = correct(root, "a", none)
+      if not is_removal { expect root.delete(exclusion).status() == 204 }
+
+      (during, (added, after)) = staggered(
+        lag,
+        () => is_counted(root, shown),
+        () => {
+          if is_removal { expect root.delete(exclusion).status() == 204 }
+          path: Text? = if is_removal { none } else { correct(root, "a", none) }
+          (path, is_counted(root, shown))
+        },
+      )
+
+      expect (lag, after, is_counted(root, shown)) == (lag, is_removal, is_removal)
+      overlapping.add(during)
+      if added is some(path) { expect root.delete(path).status() == 204 }
+    }
+
+    expect overlapping.size == 2
   })
 }
 

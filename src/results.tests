@@ -1,9 +1,11 @@
-// The whole server against a plain model, which keeps each trap's latest report for each night, and
-// works out every figure from scratch.
+// The whole server against a plain model, which keeps each trap's latest report for each night and
+// each name's correction, and works out every figure from scratch.
 import keys { FakeKeys }
 import server/scenarios { TestClient, kill, start }
 import ./chao1
-import ./helpers { add_controller, add_site, dead_bulb, log_in, sheet_at, upload, with_server }
+import ./helpers {
+  add_controller, add_site, dead_bulb, log_in, sheet_at, try_correct, upload, with_server,
+}
 
 with scenarios
 with Keys, KeyChecks = FakeKeys.with_keys([("DATABASE_URL", "".bytes)])
@@ -35,6 +37,50 @@ fn Sent.body(self) -> Text {
   json.object().object("counts", counts).finish()
 }
 
+// A correction whose `counts_as` is none is an exclusion.
+type Step = send(Sent) | correct(name: Moth, counts_as: Moth?) | uncorrect(Moth)
+
+type Correction { id: Int, counts_as: Moth? }
+type Model { latest: List<Sent> = [], corrections: Map<Moth, Correction> = Map() }
+
+// Returns the names along a moth's chain, starting with its own.
+fn Model.chain_of(self, moth: Moth) -> List<Moth> {
+  var names: List<Moth> = [moth]
+  while @corrections.get(names[names.size - 1])?.counts_as is some(next) { names.push(next) }
+  names
+}
+
+// Returns the report as it would be if each moth had been given its right name, or left out.
+fn Model.corrected(self, sent: Sent) -> Sent {
+  moths = sent.moths else return sent
+  ends = moths.filter_map(moth => @chain_of(moth).last())
+  Sent { ..sent, moths: ends.filter(end => not @corrections.has(end)) }
+}
+
+// Has both the server and the model take the step.
+fn Model.follow(edit self, root: TestClient, traps: [TestClient], step: Step) {
+  match step {
+    :send(sent) => {
+      upload(traps[Int(sent.trap)], night_of(sent.day), sent.body())
+      @latest.retain(earlier => (earlier.trap, earlier.day) != (sent.trap, sent.day))
+      @latest.push(sent)
+    }
+    :correct(name, counts_as) => {
+      reply = try_correct(root, name.name, counts_as?.name)
+      if @corrections.has(name) {
+        expect reply.text_at("code") == "already_corrected"
+      } else if counts_as is some(other) and @chain_of(other).has(name) {
+        expect reply.text_at("code") == "loop"
+      } else {
+        @corrections[name] = Correction { id: reply.int_at("id"), counts_as }
+      }
+    }
+    :uncorrect(name) => if @corrections.swap_remove(name) is some(removed) {
+      expect root.delete("/corrections/{removed.id}").status() == 204
+    }
+  }
+}
+
 type Question { site_id: Int, from: Day?, to: Day? }
 
 fn Question.path(self, route: Str) -> Text {
@@ -52,7 +98,7 @@ fn worked_in(latest: [Sent], question: Question) -> List<Sent> {
 }
 
 // Returns the curve's rows and the estimate's, from the night or the range onward.
-fn expected_rows(worked: [Sent]) -> (List<Text>, Text) {
+fn expected_rows(worked: [Sent], excluded: Int) -> (List<Text>, Text) {
   days = Set.of(worked.map(sent => Int(sent.day))).keys().sorted()
   curve =
     days.map(day => "{night_of(day)}|{running_totals(worked.filter(sent => sent.day <= day))}")
@@ -61,7 +107,7 @@ fn expected_rows(worked: [Sent]) -> (List<Text>, Text) {
   moths = moths_in(worked)
   totals = Set.of(moths).map(kind => moths.count(moth => moth == kind))
   (f1, f2) = (totals.count(total => total == 1), totals.count(total => total == 2))
-  (curve, "{running_totals(worked)}|{f1}|{f2}|{cells_of(chao1.estimate(totals))}|0")
+  (curve, "{running_totals(worked)}|{f1}|{f2}|{cells_of(chao1.estimate(totals))}|{excluded}")
 }
 
 // Returns the species list's rows, from the species onward.
@@ -86,9 +132,10 @@ fn cells_of(estimate: chao1.Estimate?) -> Text {
   "{found.estimate}|{found.lower_95}|{found.upper_95}"
 }
 
-fn check_answers(member: TestClient, latest: [Sent], question: Question) {
-  worked = worked_in(latest, question)
-  (curve, estimate) = expected_rows(worked)
+fn check_answers(member: TestClient, model: Model, question: Question) {
+  as_sent = worked_in(model.latest, question)
+  worked = as_sent.map(sent => model.corrected(sent))
+  (curve, estimate) = expected_rows(worked, moths_in(as_sent).size - moths_in(worked).size)
 
   site = "Site {question.site_id}"
   range = "{night_or_blank(question.from)}|{night_or_blank(question.to)}"
@@ -129,31 +176,31 @@ const questions: List<Question> = [
   Question { site_id: 2, from: none, to: none },
 ]
 
-// Sends the uploads, and asks each question after each of them, so that there's always a cached
+// Takes the steps, and asks each question after each of them, so that there's always a cached
 // answer that may have gone stale.
-fn check_season(uploads: [Sent]) {
+fn check_steps(steps: [Step]) {
   with_server(() => {
     root = log_in("root")
     for id in 1..=2 { _ = add_site(root, "Site {id}") }
     traps = Trap.all.map(trap => add_controller(root, "/sites/{trap.site_id}", trap.name))
 
-    var latest = List<Sent>()
-    for sent in uploads {
-      upload(traps[Int(sent.trap)], night_of(sent.day), sent.body())
-      latest.retain(earlier => (earlier.trap, earlier.day) != (sent.trap, sent.day))
-      latest.push(sent)
-      for question in questions { check_answers(root, latest, question) }
+    var model = Model {}
+    for step in steps {
+      model.follow(root, traps, step)
+      for question in questions { check_answers(root, model, question) }
     }
 
     kill()
     start([])
-    for question in questions { check_answers(root, latest, question) }
+    for question in questions { check_answers(root, model, question) }
   })
 }
 
+fn check_season(uploads: [Sent]) { check_steps(uploads.map(sent => Step.send(sent))) }
+
 type Uploads = List<Sent> where it.size <= 10
 
-test "the JSON and both sheets agree with a plain model" (uploads: Uploads) {
+test "the JSON and the sheets agree with a plain model" (uploads: Uploads) {
   set_time_limit(120s)
   check_season(uploads)
 }
@@ -170,5 +217,36 @@ test "so they do where each kind of report replaces each other kind, beside anot
     Sent { trap: :south, day: 1, moths: [:d] },
     Sent { trap: :south, day: 2, moths: none },
     Sent { trap: :north, day: 2, moths: [:e] },
+  ])
+}
+
+type Steps = List<Step> where it.size <= 10
+
+test "so they do as corrections come and go, between uploads" (steps: Steps) {
+  set_time_limit(120s)
+
+  // Every name has been caught, so that any correction matters.
+  caught: List<Step> = [
+    :send(Sent { trap: :north, day: 1, moths: [:a, :b, :b, :c] }),
+    :send(Sent { trap: :south, day: 2, moths: [:c, :d, :e] }),
+    :send(Sent { trap: :far, day: 2, moths: [:a, :b, :c, :d, :e] }),
+  ]
+  check_steps(caught + steps)
+}
+
+test "so they do where chains join, end in an exclusion and are cut" {
+  check_steps([
+    :correct(:a, :b),
+    :send(Sent { trap: :north, day: 1, moths: [:a, :b, :e] }),
+    :send(Sent { trap: :south, day: 1, moths: [:c] }),
+    :send(Sent { trap: :north, day: 3, moths: [:c, :d] }),
+    :send(Sent { trap: :far, day: 2, moths: [:a, :d] }),
+    :correct(:b, :d),
+    :correct(:c, :b),
+    :correct(:d, :a),
+    :correct(:d, none),
+    :correct(:e, :a),
+    :uncorrect(:b),
+    :correct(:c, :e),
   ])
 }
