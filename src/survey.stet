@@ -173,7 +173,7 @@ pub fn Survey.richness(self) -> Richness {
   // **The curve never decreases, and ends at the number of species observed.**
   claim is_rising(result.curve) and end_of(result.curve) == result.observed_species
 
-  totals = @totals.values().map(tally => tally.individuals)
+  totals = @totals.map((_, tally) => tally.individuals)
   Richness {
     nights: @curve.size,
     trap_nights: @curve.last()?.trap_nights else 0,
