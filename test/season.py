@@ -1,7 +1,7 @@
 #!/usr/bin/env python3
 # Runs a long season through two copies of the built server, which share a database, and compares
-# their results with a plain count. It then races uploads against reads, and tries the largest
-# reports and page of traps that are allowed.
+# their results with a plain count. It then races uploads and corrections against reads, and tries
+# the largest reports, page of traps and chain of corrections that are allowed.
 import collections
 import csv
 import datetime
@@ -33,8 +33,8 @@ def start(port):
     raise AssertionError("the server didn't start: " + open(f"{port}.log").read())
 
 
-def call(token, method, path, body=None, port=PORTS[0]):
-    """Returns the reply's JSON, or a download's rows. Fails unless the request succeeds."""
+def send(token, method, path, body=None, port=PORTS[0]):
+    """Returns the reply's status and text."""
     headers = {"Content-Type": "application/json"}
     if token:
         headers["Authorization"] = f"Bearer {token}"
@@ -43,7 +43,13 @@ def call(token, method, path, body=None, port=PORTS[0]):
     response = connection.getresponse()
     text = response.read().decode("utf-8-sig")
     connection.close()
-    assert response.status < 300, (method, path, response.status, text)
+    return response.status, text
+
+
+def call(token, method, path, body=None, port=PORTS[0]):
+    """Returns the reply's JSON, or a download's rows. Fails unless the request succeeds."""
+    status, text = send(token, method, path, body, port)
+    assert status < 300, (method, path, status, text)
     return list(csv.DictReader(text.splitlines())) if ".csv" in path else json.loads(text or "null")
 
 
@@ -66,14 +72,21 @@ def random_report(rng, n):
     return {"counts": collections.Counter(f"species {moth}" for moth in moths)}
 
 
-def check_results(root, site, reports, first=night(0), last=night(NIGHTS)):
-    totals, curve = collections.Counter(), {}
+def check_results(root, site, reports, first=night(0), last=night(NIGHTS), ends={}):
+    """`ends` has the species that each corrected name counts as, or None if it's excluded."""
+    totals, curve, excluded, dates = collections.Counter(), {}, 0, collections.defaultdict(set)
     for (date, _), report in sorted(reports.items()):
         if first <= date <= last and "counts" in report:
-            totals.update(report["counts"])
+            for name, count in report["counts"].items():
+                if (species := ends.get(name, name)) is None:
+                    excluded += count
+                else:
+                    totals[species] += count
+                    dates[species].add(date)
             curve[date] = len(totals)
     f1, f2 = (list(totals.values()).count(n) for n in (1, 2))
     chao1 = len(totals) + f1 * (f1 - 1) / (2 * (f2 + 1))
+    listed = [[name, totals[name], len(on), min(on), max(on)] for name, on in sorted(dates.items())]
 
     query = f"?from={first}&to={last}"
     for port in PORTS:
@@ -86,6 +99,12 @@ def check_results(root, site, reports, first=night(0), last=night(NIGHTS)):
         assert [(row["night"], int(row["species"])) for row in rows] == list(curve.items())
         [row] = call(root, "GET", f"{site}/estimate.csv{query}", port=port)
         assert float(row["chao1"]) == found["chao1"]["estimate"]
+        assert int(row["excluded"]) == found["excluded"] == excluded
+
+        items = call(root, "GET", f"{site}/species{query}", port=port)["items"]
+        assert [list(item.values()) for item in items] == listed
+        rows = call(root, "GET", f"{site}/species.csv{query}", port=port)
+        assert [list(row.values())[1:] for row in rows] == [list(map(str, item)) for item in listed]
 
 
 def check_season(root):
@@ -120,6 +139,16 @@ def check_season(root):
     start(PORTS[0])
     check_results(root, site, reports)
 
+    # So does a correction, as it's added and as it's removed.
+    first = call(root, "POST", "/corrections", {"name": "species 20", "counts_as": "another"})
+    check_results(root, site, reports, ends={"species 20": "another"})
+    second = call(root, "POST", "/corrections", {"name": "another", "exclude": True}, PORTS[1])
+    check_results(root, site, reports, ends={"species 20": None, "another": None})
+    call(root, "DELETE", f"/corrections/{first['id']}", port=PORTS[1])
+    check_results(root, site, reports, ends={"another": None})
+    call(root, "DELETE", f"/corrections/{second['id']}")
+    check_results(root, site, reports)
+
 
 def check_races(root):
     """Each trap keeps replacing its night at one server, and asks the other for the results."""
@@ -141,12 +170,29 @@ def check_races(root):
         list(pool.map(upload_and_ask, range(traps)))
 
 
+def check_loops(root):
+    """A loop's links are sent at once, some to each server."""
+    def add(n):
+        return send(root, "POST", "/corrections", {"name": "pqrp"[n], "counts_as": "pqrp"[n + 1]}, PORTS[n % 2])[0]
+
+    with ThreadPoolExecutor(3) as pool:
+        for _ in range(50):
+            assert sorted(pool.map(add, range(3))) == [201, 201, 409]
+            for correction in call(root, "GET", "/corrections")["items"]:
+                call(root, "DELETE", f"/corrections/{correction['id']}")
+
+
+def longest_name(number):
+    """It's 200 bytes, and json.dumps writes each é as six."""
+    return "é" * 97 + f"{number:06}"
+
+
 def check_largest_reports(root):
+    """Returns the site's path and its reports."""
     site, [key] = add_site(root, "Danum Valley", 1)
     reports = {}
     for n in range(30):
-        # Each name is 200 bytes, and json.dumps writes each é as six.
-        counts = {"é" * 98 + f"{number + 100 * n:04}": 1_000_000_000 for number in range(5_000)}
+        counts = {longest_name(number + 100 * n): 1_000_000_000 for number in range(5_000)}
         reports[night(n), 0] = {"counts": counts}
         call(key, "PUT", f"/nights/{night(n)}", {"counts": counts})
     check_results(root, site, reports)
@@ -158,6 +204,30 @@ def check_largest_reports(root):
 
     with ThreadPoolExecutor(20) as pool:
         assert list(pool.map(count_nights, range(20))) == [30] * 20
+    return site, reports
+
+
+def check_longest_chain(root, site, reports):
+    """All 10,000 corrections make one chain, through most of the names in the largest reports."""
+    first, last = 1_000, 11_000
+
+    def add(name, counts_as):
+        body = {"name": longest_name(name), "counts_as": longest_name(counts_as)}
+        return send(root, "POST", "/corrections", body, PORTS[name % 2])
+
+    # In this order, few of the links have a long chain to follow.
+    with ThreadPoolExecutor(4) as pool:
+        assert set(pool.map(lambda n: add(n, n + 1)[0], range(first, last))) == {201}
+    for name, code in [(first, "already_corrected"), (last, "loop"), (0, "too_many_corrections")]:
+        status, text = add(name, first)
+        assert (status, json.loads(text)["code"]) == (409, code)
+
+    ids, page = [], {"next": ""}
+    while "next" in page:
+        page = call(root, "GET", f"/corrections?after={page['next']}")
+        ids += [correction["id"] for correction in page["items"]]
+    assert len(ids) == 10_000 and ids == sorted(set(ids))
+    check_results(root, site, reports, ends={longest_name(n): longest_name(last) for n in range(first, last)})
 
 
 def check_largest_page_of_traps(root):
@@ -177,8 +247,10 @@ try:
     root = call(None, "POST", "/login", {"name": "root", "password": PASSWORD})["token"]
     check_season(root)
     check_races(root)
-    check_largest_reports(root)
+    check_loops(root)
+    site, reports = check_largest_reports(root)
     check_largest_page_of_traps(root)
+    check_longest_chain(root, site, reports)
 finally:
     for server in servers:
         server.kill()
