@@ -8,11 +8,30 @@ pub type Chains { ends: Links = Map() }
 
 // Panics if the links have a loop.
 pub fn Chains.new(links: Links) -> Chains {
+  // **A name with no correction counts as itself,** and one that has a correction as whatever its
+  // target counts as, or as nothing if it's excluded.
+  claim every name: Text {
+    match links.get(name) {
+      none => result.species_of(name) == name
+      some(none) => result.species_of(name) is none
+      some(some(next)) => result.species_of(name) == result.species_of(next)
+    }
+  }
+
+  // **No moth is left under a name that has been corrected.**
+  claim every name: Text {
+    if result.species_of(name) is some(species) { not links.has(species) }
+  }
+
   var chains = Chains {}
 
   // A name waits here until the one that it counts as has been followed to its end.
   var waiting = links.keys()
   while waiting.last() is some(name) {
+    invariant every each in waiting { links.has(each) }
+    invariant every each, _ in links { chains.ends.has(each) or waiting.has(each) }
+    invariant every each, end in chains.ends { is_end_of(each, end, links, chains) }
+
     counts_as = links[name]
     if counts_as is some(next) and links.has(next) and not chains.ends.has(next) {
       if waiting.size >= 2 * links.size { panic("no correction leads a name back to itself") }
@@ -31,4 +50,16 @@ pub fn Chains.new(links: Links) -> Chains {
 pub fn Chains.species_of(self, name: Str) -> Str? {
   end = @ends.get(name) else return name
   end
+}
+
+spec fn is_end_of(name: Text, end: Text?, links: Links, chains: Chains) -> Bool {
+  (if end is some(species) { not links.has(species) }) and match links.get(name) {
+    none => false
+    some(none) => end is none
+    some(some(next)) => if links.has(next) {
+      chains.ends.get(next) == some(end)
+    } else {
+      end == some(next)
+    }
+  }
 }

@@ -93,6 +93,8 @@ fn remove_correction(ecologist: Ecologist, edit tx: Tx, id: Int) {
 // Changes take turns from here until they commit, on every copy of the server. So what one has
 // checked stays true, and ids are committed in order. The commit also ends every site's results.
 fn begin_change(edit tx: Tx, ecologist: Ecologist) -> sql.Writable<Corrections, sql.Everyone> {
+  claim results.forget_all called
+
   tx.execute("select pg_advisory_xact_lock(hashtext(current_schema() || '.correction'))")
   results.forget_all(edit tx)
   access.editable_corrections(ecologist)

@@ -190,6 +190,11 @@ pub fn survey_of(edit tx: Tx, site_id: Int, range: Range) -> Survey {
   // **Each of their reports that has counts is added once,** and nothing else is.
   claim if succeeds { identical(result.catches, catches_in(reports_read())) }
 
+  // **They're counted by the corrections that it read.**
+  claim if succeeds {
+    last corrections.read_chains returned chains and identical(result.chains, chains)
+  }
+
   var survey = Survey(corrections.read_chains(edit tx))
   var wanted = db.PageRequest { limit: page_size }
   var previous: (Date, Int)? = none

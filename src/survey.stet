@@ -28,6 +28,9 @@ pub type Survey {
   claim is_rising(@curve) and end_of(@curve) == @totals.size
   claim individuals_of(@curve) == sum_of(@totals)
 
+  // **Each moth is under one species or is excluded.**
+  claim sum_of(@totals) + @excluded == @catches.sum(caught => caught.counts.values().sum())
+
   // **The totals and every point are those of the catches,** however many there have been.
   claim every species: Text {
     total_of(species, @totals) == moths_of(species, @catches, @chains)
@@ -48,12 +51,15 @@ pub type Survey {
 
 pub fn Survey.new(take chains: Chains) -> Survey {
   claim result.totals.is_empty() and result.curve.is_empty() and result.catches.is_empty()
+  claim identical(result.chains, old chains)
 
   Survey { chains }
 }
 
 pub fn Survey.add(edit self, night: Date, outcome: Outcome) {
   require if @curve.last() is some(last) { last.night <= night }
+
+  claim identical(@chains, old @chains)
 
   // **A failed night adds nothing.**
   claim if outcome is :failure(_) { identical(self, old self) }
@@ -66,7 +72,7 @@ pub fn Survey.add(edit self, night: Date, outcome: Outcome) {
   claim if outcome is :counts(counts) {
     every species: Text {
       total_of(species, @totals)
-        == total_of(species, old @totals) + counted_as(species, counts, @chains)
+        == total_of(species, old @totals) + counted_as(species, counts.entry_list(), @chains)
     }
   }
 
@@ -76,7 +82,8 @@ pub fn Survey.add(edit self, night: Date, outcome: Outcome) {
   // **It adds one trap-night, and its moths,** to that point.
   claim if outcome is :counts(counts) {
     trap_nights_of(@curve) == trap_nights_of(old @curve) + 1
-      and individuals_of(@curve) == individuals_of(old @curve) + included_in(counts, @chains)
+      and individuals_of(@curve)
+        == individuals_of(old @curve) + included_in(counts.entry_list(), @chains)
   }
 
   :counts(counts) = outcome else return
@@ -91,7 +98,8 @@ pub fn Survey.add(edit self, night: Date, outcome: Outcome) {
   }
 
   prove point.trap_nights == @catches.size
-  prove point.individuals == @catches.sum(caught => included_in(caught.counts, @chains))
+  prove point.individuals
+    == @catches.sum(caught => included_in(caught.counts.entry_list(), @chains))
   excluded = add_counts(edit @totals, night, counts, @chains)
   @excluded += excluded
   point.trap_nights += 1
@@ -111,16 +119,31 @@ fn add_counts(edit totals: Map<Text, Tally>, night: Date, counts: Counts, chains
   proved require every _, tally in totals { tally.individuals >= 1 }
   claim every _, tally in totals { tally.individuals >= 1 }
   claim every species: Text {
-    total_of(species, totals) == total_of(species, old totals) + counted_as(species, counts, chains)
+    total_of(species, totals)
+      == total_of(species, old totals) + counted_as(species, counts.entry_list(), chains)
   }
 
-  claim sum_of(totals) == sum_of(old totals) + included_in(counts, chains)
+  claim sum_of(totals) == sum_of(old totals) + included_in(counts.entry_list(), chains)
+  claim result + included_in(counts.entry_list(), chains) == counts.values().sum()
   claim totals.size >= (old totals).size
   claim SpecSet.of(totals.keys())
     == SpecSet.of((old totals).keys()).union(species_caught(counts.entry_list(), chains))
 
   var excluded = 0
+  spec var done: [Entry] = []
   for name, count in counts {
+    invariant identical(done + _rest.entry_list(), counts.entry_list())
+    invariant every _, tally in totals { tally.individuals >= 1 }
+    invariant every species: Text {
+      total_of(species, totals) == total_of(species, old totals) + counted_as(species, done, chains)
+    }
+
+    invariant sum_of(totals) == sum_of(old totals) + included_in(done, chains)
+    invariant excluded + included_in(done, chains) == done.sum(entry => entry.value)
+    invariant SpecSet.of(totals.keys())
+      == SpecSet.of((old totals).keys()).union(species_caught(done, chains))
+
+    spec done = done + [MapEntry { key: name, value: count }]
     if count == 0 { continue }
 
     species = chains.species_of(name) else {
@@ -166,6 +189,11 @@ pub fn Survey.richness(self) -> Richness {
   claim (result.chao1 is none) == @totals.is_empty()
   claim if result.chao1 is some(found) { chao1.is_chao1(found.estimate.units, abundances(@totals)) }
 
+  // **Each moth that was reported is in `individuals` or `excluded`, once.**
+  claim result.individuals
+    == @catches.sum(caught => included_in(caught.counts.entry_list(), @chains))
+  claim result.individuals + result.excluded == @catches.sum(caught => caught.counts.values().sum())
+
   // **The estimate is never below the number of species observed,** and nor is its interval.
   claim if result.chao1 is some(found) { found.estimate.units >= 100 * result.observed_species }
   claim if result.chao1 is some(found) { found.lower_95.units >= 100 * result.observed_species }
@@ -198,6 +226,18 @@ pub data Observed is Json {
 
 // The list is in order of the names' code points, which is that of their bytes.
 pub fn Survey.species_list(self) -> List<Observed> {
+  // **It has `observed_species` items, and their moths add up to `individuals`.**
+  claim if @richness() returns found {
+    result.size == found.observed_species
+      and result.sum(item => item.individuals) == found.individuals
+  }
+
+  // **Each species that was caught is listed once, in order, with all of its moths.**
+  claim every i in 1..result.size { result[i - 1].species < result[i].species }
+  claim every item in result {
+    item.individuals >= 1 and item.individuals == moths_of(item.species, @catches, @chains)
+  }
+
   var items = @totals.map((species, tally) => Observed {
     species,
     individuals: tally.individuals,
@@ -211,6 +251,9 @@ pub fn Survey.species_list(self) -> List<Observed> {
 }
 
 // ## The claims' terms
+
+// A name as it was reported, and its count.
+type Entry = MapEntry<Text, Count>
 
 spec fn total_of(species: Text, totals: Map<Text, Tally>) -> Int {
   totals.get(species)?.individuals else 0
@@ -247,22 +290,20 @@ spec fn up_to(night: Date, catches: [Catch]) -> [Catch] {
 
 spec fn is_total_of(point: Point, catches: [Catch], chains: Chains) -> Bool {
   point.trap_nights == catches.size
-    and point.individuals == catches.sum(caught => included_in(caught.counts, chains))
+    and point.individuals == catches.sum(caught => included_in(caught.counts.entry_list(), chains))
     and point.species == species_in(catches, chains).size()
 }
 
 spec fn moths_of(species: Text, catches: [Catch], chains: Chains) -> Int {
-  catches.sum(caught => counted_as(species, caught.counts, chains))
+  catches.sum(caught => counted_as(species, caught.counts.entry_list(), chains))
 }
 
-spec fn counted_as(species: Text, counts: Counts, chains: Chains) -> Int {
-  counts.entry_list()
-    .sum(entry => if chains.species_of(entry.key) == species { entry.value } else { 0 })
+spec fn counted_as(species: Text, entries: [Entry], chains: Chains) -> Int {
+  entries.sum(entry => if chains.species_of(entry.key) == species { entry.value } else { 0 })
 }
 
-spec fn included_in(counts: Counts, chains: Chains) -> Int {
-  counts.entry_list()
-    .sum(entry => if chains.species_of(entry.key) is none { 0 } else { entry.value })
+spec fn included_in(entries: [Entry], chains: Chains) -> Int {
+  entries.sum(entry => if chains.species_of(entry.key) is none { 0 } else { entry.value })
 }
 
 spec fn species_in(catches: [Catch], chains: Chains) -> SpecSet<Text> {
@@ -271,7 +312,7 @@ spec fn species_in(catches: [Catch], chains: Chains) -> SpecSet<Text> {
     .union(species_caught(last.counts.entry_list(), chains))
 }
 
-spec fn species_caught(entries: [MapEntry<Text, Count>], chains: Chains) -> SpecSet<Text> {
+spec fn species_caught(entries: [Entry], chains: Chains) -> SpecSet<Text> {
   last = entries.last() else return SpecSet<Text>()
   earlier = species_caught(entries[..entries.size - 1], chains)
   if last.value > 0 and chains.species_of(last.key) is some(species) {
