@@ -37,6 +37,14 @@ pub type Survey {
   }
   claim every point in @curve { is_total_of(point, up_to(point.night, @catches), @chains) }
 
+  // **A species' nights are the dates on which it was caught.**
+  claim every species: Text {
+    has_nights(@totals.get(species), nights_of(species, @catches, @chains))
+  }
+  claim every _, tally in @totals {
+    @curve.last() is some(last) and tally.last_night <= last.night
+  }
+
   // **The curve has a point for each night on which a trap worked, and for no other.**
   claim every caught in @catches {
     any point in @curve { point.night == caught.night }
@@ -107,6 +115,7 @@ pub fn Survey.add(edit self, night: Date, outcome: Outcome) {
   point.species = @totals.size
   @curve.push(point)
 
+  proof later_nights(@totals, old @totals, @catches, Catch { night, counts }, @chains)
   proof later_catch(@catches, Catch { night, counts }, old @curve)
   @catches = proof_only(@catches + [Catch { night, counts }])
   prove SpecSet.of(@totals.keys()) == species_in(@catches, @chains)
@@ -126,6 +135,15 @@ fn add_counts(edit totals: Map<Text, Tally>, night: Date, counts: Counts, chains
   claim sum_of(totals) == sum_of(old totals) + included_in(counts.entry_list(), chains)
   claim result + included_in(counts.entry_list(), chains) == counts.values().sum()
   claim totals.size >= (old totals).size
+  claim every species: Text {
+    is_next_tally(
+      totals.get(species),
+      (old totals).get(species),
+      night,
+      counted_as(species, counts.entry_list(), chains) > 0,
+    )
+  }
+
   claim SpecSet.of(totals.keys())
     == SpecSet.of((old totals).keys()).union(species_caught(counts.entry_list(), chains))
 
@@ -136,6 +154,16 @@ fn add_counts(edit totals: Map<Text, Tally>, night: Date, counts: Counts, chains
     invariant every _, tally in totals { tally.individuals >= 1 }
     invariant every species: Text {
       total_of(species, totals) == total_of(species, old totals) + counted_as(species, done, chains)
+    }
+
+    invariant every species: Text {
+      counted_as(species, done, chains) >= 0
+        and is_next_tally(
+          totals.get(species),
+          (old totals).get(species),
+          night,
+          counted_as(species, done, chains) > 0,
+        )
     }
 
     invariant sum_of(totals) == sum_of(old totals) + included_in(done, chains)
@@ -238,6 +266,22 @@ pub fn Survey.species_list(self) -> List<Observed> {
     item.individuals >= 1 and item.individuals == moths_of(item.species, @catches, @chains)
   }
 
+  claim every species: Text {
+    if moths_of(species, @catches, @chains) > 0 {
+      any item in result { item.species == species }
+    }
+  }
+
+  // **Its nights are the dates on which it was caught.**
+  claim every item in result {
+    is_span_of(
+      item.nights,
+      item.first_night,
+      item.last_night,
+      nights_of(item.species, @catches, @chains),
+    )
+  }
+
   var items = @totals.map((species, tally) => Observed {
     species,
     individuals: tally.individuals,
@@ -322,6 +366,39 @@ spec fn species_caught(entries: [Entry], chains: Chains) -> SpecSet<Text> {
   }
 }
 
+spec fn nights_of(species: Text, catches: [Catch], chains: Chains) -> SpecSet<Date> {
+  last = catches.last() else return SpecSet<Date>()
+  earlier = nights_of(species, catches[..catches.size - 1], chains)
+  if counted_as(species, last.counts.entry_list(), chains) > 0 {
+    earlier.with_key(last.night)
+  } else {
+    earlier
+  }
+}
+
+// Whether there are `count` nights, of which these are the first and the last.
+spec fn is_span_of(count: Int, first: Date, last: Date, nights: SpecSet<Date>) -> Bool {
+  nights.size() == count and nights.has(first) and nights.has(last) and every night: Date {
+    if nights.has(night) { first <= night <= last }
+  }
+}
+
+spec fn has_nights(tally: Tally?, nights: SpecSet<Date>) -> Bool {
+  found = tally else return nights.is_empty()
+  is_span_of(found.nights, found.first_night, found.last_night, nights)
+}
+
+// How a report for `night` changes a species' nights.
+spec fn is_next_tally(after: Tally?, before: Tally?, night: Date, was_caught: Bool) -> Bool {
+  if not was_caught { return after == before }
+  tally = after else return false
+  earlier = before
+    else return tally.nights == 1 and tally.first_night == night and tally.last_night == night
+  tally.first_night == earlier.first_night
+    and tally.last_night == night
+    and tally.nights == earlier.nights + if earlier.last_night == night { 0 } else { 1 }
+}
+
 // ## Lemmas
 
 // A catch that's no earlier than the others leaves the earlier nights' points as they were.
@@ -333,6 +410,46 @@ proof fn later_catch(catches: [Catch], added: Catch, curve: [Point]) {
       identical(up_to(point.night, catches + [added]), up_to(point.night, catches))
     }
   }
+}
+
+// A catch that's no earlier than the others adds its night to those of the species in it.
+proof fn later_nights(
+  after: Map<Text, Tally>,
+  before: Map<Text, Tally>,
+  catches: [Catch],
+  added: Catch,
+  chains: Chains,
+) {
+  require every _, tally in before { tally.last_night <= added.night }
+  require every species: Text {
+    has_nights(before.get(species), nights_of(species, catches, chains))
+  }
+
+  require every species: Text {
+    is_next_tally(
+      after.get(species),
+      before.get(species),
+      added.night,
+      counted_as(species, added.counts.entry_list(), chains) > 0,
+    )
+  }
+
+  claim every _, tally in after { tally.last_night <= added.night }
+  claim every species: Text {
+    has_nights(after.get(species), nights_of(species, catches + [added], chains))
+  } by {
+    later_night(
+      after.get(species),
+      before.get(species),
+      nights_of(species, catches, chains),
+      added.night,
+    )
+  }
+}
+
+proof fn later_night(after: Tally?, before: Tally?, nights: SpecSet<Date>, night: Date) {
+  require has_nights(before, nights), if before is some(tally) { tally.last_night <= night }
+  claim if is_next_tally(after, before, night, true) { has_nights(after, nights.with_key(night)) }
 }
 
 proof fn as_many_as_keys(totals: Map<Text, Tally>, species: SpecSet<Text>) {
