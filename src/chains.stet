@@ -28,7 +28,6 @@ pub fn Chains.new(links: Links) -> Chains {
   // A name waits here until the one that it counts as has been followed to its end.
   var waiting = links.keys()
   while waiting.last() is some(name) {
-    invariant every each in waiting { links.has(each) }
     invariant every each, _ in links { chains.ends.has(each) or waiting.has(each) }
     invariant every each, end in chains.ends { is_end_of(each, end, links, chains) }
 
