@@ -168,8 +168,10 @@ fn add_counts(edit totals: Map<Text, Tally>, night: Date, counts: Counts, chains
 
     invariant sum_of(totals) == sum_of(old totals) + included_in(done, chains)
     invariant excluded + included_in(done, chains) == done.sum(entry => entry.value)
-    invariant SpecSet.of(totals.keys())
-      == SpecSet.of((old totals).keys()).union(species_caught(done, chains))
+    invariant every species: Text {
+      totals.has(species)
+        == ((old totals).has(species) or species_caught(done, chains).has(species))
+    }
 
     spec done = done + [MapEntry { key: name, value: count }]
     if count == 0 { continue }
