@@ -30,7 +30,8 @@ None.
 - A night has to be from 1900 until tomorrow in UTC.
 - Species' names are matched and stored in lower case with single spaces. They aren't checked against a taxonomy, so a synonym or a misspelling is another species until it's corrected.
 - An upload is refused whole if it lists a name twice, or if a name is blank or has an invisible character. Two names that count as one species may both be listed.
-- A correction's names are matched, stored and refused as an upload's are. A body with a null in it is in neither form, and is refused.
+- A correction's names are matched, stored and refused as an upload's are. So the 200 bytes are those sent, and the rare name that grows past that in lower case has to be corrected in the spelling that was uploaded.
+- A correction with a null in it is in neither form, and is refused.
 - A correction that could be refused for several reasons is given the first of these: its name has one, it would make a loop, there are 10,000.
 - A species with a count of 0 is stored, but wasn't observed.
 - A report can have 5,000 species, with names of 200 bytes as they're sent, and a billion moths of each. A failure's reason is any text of 1 to 1,000 characters.
@@ -42,7 +43,8 @@ None.
 - Results are kept in memory, so they're worked out again after a restart, or if they were evicted to make room. A report or a correction that's changed directly in the database doesn't end them.
 - Results are those of one moment during their request. So one that was already being worked out when an upload or a correction was answered may be without it.
 - With 16 connections, a server answers 10 requests for results at once, and 7 for one member. The others wait their turn, even for results that are kept, and fail with 503 or 504 after two minutes in all.
-- A range gets 507 if its distinct species' names fill a request's 256 MiB, which takes over 300,000 of them.
+- A range gets 507 if its distinct species' names fill a request's 256 MiB, which takes over 300,000 of them. Its species list fills that sooner than its richness does.
+- In a spreadsheet, a site's or a species' name that would run as a formula or be changed as a number has a `'` before it.
 - A trap stays at its site. One that's moved is added again at the new site, with a new key.
 - A trap's key goes on working after the member who made it is removed. The list of traps says when each working key was made and by whom, and shows no part of it. A maker who has been removed is null, even if their name is used again.
 - The names of sites and traps are 1 to 100 characters. A site's is unique, and a trap's is unique at its site. They're compared exactly, so `Wytham` and `wytham` are two sites.
