@@ -1,10 +1,10 @@
 # Notes
 
 ## Open questions
-None.
+- Should nights.csv show failures? Its ticket asks for a row for each date on which any trap "has uploaded", and for the traps that "were run", and doesn't mention failure reports. Counting those would show a dead bulb as a night with no moths, or lower `per_trap`, against rule 1. So a trap that failed isn't in `traps`, and a date with only failures has no row. If you want to see them, they could have a column of their own, with the catch left blank on such a date.
 
 ## Rules that must always hold
-1. A failed night adds nothing to any estimate, to any point on the curve or to the count of nights. It's never read as a night with no catch.
+1. A failed night adds nothing to any estimate, to any point on the curve or to the count of nights. It's never read as a night with no catch, so it adds nothing to nights.csv either.
 2. The Chao1 estimate is never below the number of species observed.
 3. The curve never decreases, and its last point is the number of species observed.
 4. A second upload for the same trap and night replaces the first, and is never added to it.
@@ -18,10 +18,12 @@ None.
 12. Once adding or removing a correction has been answered, nobody is shown results from before it, for any site.
 13. A name has at most one correction, none leads a name back to itself, and there are at most 10,000.
 14. A correction never changes a report, or whether an upload is accepted.
+15. The `individuals` in nights.csv add up to those of the richness for the same range, and so do its `excluded`.
+16. A night's row in nights.csv is the same in every range that includes it.
 
 ## Other rules
 - One database is one project, and each member sees all of its sites.
-- A night counts once if any of the site's traps worked, with the catch of those that did. A trap that failed adds nothing, not even to `trap_nights`.
+- A night counts once if any of the site's traps worked, with the catch of those that did. A trap that failed adds nothing, not even to `trap_nights`, or to `traps` in nights.csv.
 - The curve is the collector's, in date order. It isn't smoothed by rarefaction.
 - Chao1 is `S + f1(f1 - 1) / (2(f2 + 1))`, with no `(n - 1) / n` factor.
 - A trap has no quota and no first night. Nights that were sent by mistake are taken out of the results by uploading a failure for each.
