@@ -26,6 +26,7 @@ const audiences: List<(Text, Audience)> = [
   ("GET /sites/:site_id/estimate.csv", :at_least(:researcher)),
   ("GET /sites/:site_id/species", :at_least(:researcher)),
   ("GET /sites/:site_id/species.csv", :at_least(:researcher)),
+  ("GET /sites/:site_id/nights.csv", :at_least(:researcher)),
   ("GET /sites/:site_id/reports", :at_least(:researcher)),
   ("GET /sites", :at_least(:researcher)),
   ("GET /sites/:site_id/traps", :at_least(:researcher)),

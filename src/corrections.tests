@@ -187,7 +187,7 @@ fn species_of(member: TestClient, site: Str) -> List<Text> {
 data SpeciesList is Json { items: List<survey.Observed> }
 
 fn all_results(member: TestClient, site: Str) -> List<Text> {
-  ["richness", "curve.csv", "estimate.csv", "species", "species.csv"].map(route => {
+  ["richness", "curve.csv", "estimate.csv", "species", "species.csv", "nights.csv"].map(route => {
     member.get("{site}/{route}").body
   })
 }

@@ -124,6 +124,7 @@ pub table names_taken_by(route: Str) -> List<Text> {
   "GET /sites/:site_id/estimate.csv" => ["from", "to"]
   "GET /sites/:site_id/species"      => ["from", "to"]
   "GET /sites/:site_id/species.csv"  => ["from", "to"]
+  "GET /sites/:site_id/nights.csv"   => ["from", "to"]
   "GET /sites/:site_id/reports"      => ["from", "to", "after", "limit"]
   "GET /sites"                       => ["after", "limit"]
   "GET /sites/:site_id/traps"        => ["after", "limit"]

@@ -5,8 +5,8 @@ import server/db { Schema }
 import server/scenarios { TestClient, anonymous, as_user, becomes_true, move_clock, wait }
 import ./helpers {
   add_controller, add_member, add_site, add_trap, ask_for_key, behind_the_servers_back, catch_of,
-  dead_bulb, id_of, individuals, log_in, named, new_member, password_of, sheet_at, try_log_in,
-  upload, with_key, with_server, with_trap,
+  correct, dead_bulb, id_of, individuals, log_in, named, new_member, password_of, sheet_at,
+  try_log_in, upload, with_key, with_server, with_trap,
 }
 
 with scenarios
@@ -426,6 +426,7 @@ test "a missing estimate is blank, and a site's name can't run as a formula" {
     upload(add_controller(root, site, "North"), "2026-06-01", `{"counts": {}}`)
     expect sheet_at(root, "{site}/estimate.csv")[1] == `'=SUM(1,"2")|||1|1|0|0|0|0||||0`
     expect sheet_at(root, "{site}/curve.csv")[1] == `'=SUM(1,"2")|2026-06-01|1|1|0|0`
+    expect sheet_at(root, "{site}/nights.csv")[1] == `'=SUM(1,"2")|2026-06-01|1|0|0|0.00|0`
   })
 }
 
@@ -467,6 +468,98 @@ test "species are in order of code points, and their names can't run as formulas
     for at, name in names { expect listed.text_at("items.{at}.species") == name }
     expect sheet_at(root, "{site}/species.csv")[1..3]
       == ["Wytham|'1e5|1|1|2026-06-01|2026-06-01", "Wytham|'=a1|1|1|2026-06-01|2026-06-01"]
+  })
+}
+
+// ## Each night's own catch
+
+const night_headings = "site|night|traps|individuals|species|per_trap|excluded"
+
+// Adds the site Heath, and returns its path and the controller of its trap B.
+fn upload_heath(root: TestClient) -> (Text, TestClient) {
+  heath = add_site(root, "Heath")
+  [a, b, c] = ["A", "B", "C"].map(name => add_controller(root, heath, name)) else panic("three")
+  upload(a, "2026-07-04", `{"counts": {"unidentified": 1}}`)
+  upload(b, "2026-07-04", `{"counts": {"Noctua pronuba": 2, "Arctia caja": 1}}`)
+  upload(c, "2026-07-04", `{"counts": {}}`)
+  upload(
+    a,
+    "2026-07-01",
+    `{"counts": {"Noctua pronuba": 5, "Biston betularia": 1, "unidentified": 3}}`,
+  )
+  upload(b, "2026-07-01", `{"counts": {"Noctua pronuba": 2, "Peppered Moth": 1}}`)
+  upload(c, "2026-07-01", `{"counts": {"Arctia caja": 2}}`)
+  upload(a, "2026-07-03", `{"counts": {"Xestia c-nigrum": 0}}`)
+  (heath, b)
+}
+
+test "a member downloads each night's own catch, which follows corrections and uploads" {
+  with_server(() => {
+    root = log_in("root")
+    (eco, rae) = (add_member("eco", "ecologist"), add_member("rae", "researcher"))
+    (heath, trap_b) = upload_heath(root)
+    sheet = "{heath}/nights.csv"
+    expect sheet_at(rae, sheet) == [
+      night_headings,
+      "Heath|2026-07-01|3|14|5|4.67|0",
+      "Heath|2026-07-03|1|0|0|0.00|0",
+      "Heath|2026-07-04|3|4|3|1.33|0",
+    ]
+
+    // Corrections
+    _ = correct(eco, "Peppered Moth", "Biston betularia")
+    _ = correct(eco, "unidentified", none)
+    found = rae.get("{heath}/richness")
+    expect (found.int_at("individuals"), found.int_at("excluded")) == (14, 4)
+    rows = sheet_at(rae, sheet)[1..]
+    expect rows == [
+      "Heath|2026-07-01|3|11|3|3.67|3",
+      "Heath|2026-07-03|1|0|0|0.00|0",
+      "Heath|2026-07-04|3|3|2|1.00|1",
+    ]
+
+    // Ranges
+    expect sheet_at(rae, "{sheet}?from=2026-07-02")[1..] == rows[1..]
+    expect sheet_at(rae, "{sheet}?from=2026-07-02&to=2026-07-02") == [night_headings]
+
+    // A second upload
+    upload(trap_b, "2026-07-04", `{"counts": {"Noctua pronuba": 1}}`)
+    replaced = sheet_at(rae, sheet)[1..]
+    expect replaced == [rows[0], rows[1], "Heath|2026-07-04|3|1|1|0.33|1"]
+
+    // Another site, where a half is rounded up
+    moor = add_site(root, "Moor")
+    for n in 0..8 {
+      body = if n == 0 { `{"counts": {"Arctia caja": 1}}` } else { `{"counts": {}}` }
+      upload(add_controller(root, moor, "Trap {n}"), "2026-07-01", body)
+    }
+
+    expect sheet_at(rae, "{moor}/nights.csv")[1..] == ["Moor|2026-07-01|8|1|1|0.13|0"]
+    expect sheet_at(rae, sheet)[1..] == replaced
+
+    // Refusals
+    misspelled = rae.get("{sheet}?form=2026-07-02")
+    expect misspelled.status() == 400 and misspelled.text_at("field") == "form"
+    expect rae.get("{sheet}?from=2026-07-04&to=2026-07-01").status() == 400
+    expect rae.get("/sites/99/nights.csv").status() == 404
+    expect trap_b.get(sheet).status() == 401
+  })
+}
+
+test "a failure isn't shown as a poor night, and doesn't lower the catch per trap" {
+  with_trap((root, site, north) => {
+    south = add_controller(root, site, "South")
+    upload(north, "2026-06-01", dead_bulb)
+    upload(south, "2026-06-01", catch_of(6))
+    for trap in [north, south] { upload(trap, "2026-06-02", dead_bulb) }
+    upload(north, "2026-06-03", `{"counts": {}}`)
+    upload(south, "2026-06-03", dead_bulb)
+    expect sheet_at(root, "{site}/nights.csv")[1..]
+      == ["Wytham|2026-06-01|1|6|1|6.00|0", "Wytham|2026-06-03|1|0|0|0.00|0"]
+
+    // This is how a night that was sent by mistake is taken out.
+    upload(south, "2026-06-01", dead_bulb)
+    expect sheet_at(root, "{site}/nights.csv")[1..] == ["Wytham|2026-06-03|1|0|0|0.00|0"]
   })
 }
 

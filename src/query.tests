@@ -40,7 +40,9 @@ test "a range's names may be percent-encoded, its values empty, and a stray ? or
 
 test "a misspelled range is refused, even if the results for all nights are kept" {
   with_may_and_june((root, site, _) => {
-    for route in ["richness", "curve.csv", "estimate.csv", "species", "species.csv", "reports"] {
+    for route in [
+      "richness", "curve.csv", "estimate.csv", "species", "species.csv", "nights.csv", "reports",
+    ] {
       path = "{site}/{route}"
       expect root.get(path).status() == 200
       expect_refusal(root, "{path}?form=2026-06-01", "form")

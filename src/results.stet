@@ -1,4 +1,4 @@
-// The routes that give a site's curve, estimate and species for a range of nights.
+// The routes that give a site's curve, estimate, species and nightly catches for a range of nights.
 import csv
 import error
 import json { Json }
@@ -13,7 +13,7 @@ import ./access { Member }
 import ./query { Only }
 import ./reports { Range }
 import ./sites { Site }
-import ./survey { Observed, Richness }
+import ./survey { NightTotal, Observed, Richness }
 
 const time_limit = 120s
 
@@ -26,6 +26,7 @@ pub fn add_routes(edit router: http.Router<Text>) {
     group.read("GET /sites/:site_id/estimate.csv", download_estimate)
     group.read("GET /sites/:site_id/species", list_species)
     group.read("GET /sites/:site_id/species.csv", download_species)
+    group.read("GET /sites/:site_id/nights.csv", download_nights)
   })
 }
 
@@ -51,6 +52,12 @@ fn species_in(site_id: Int, range: Range) -> (Site, List<Observed>) {
   (site, :species(items)) = read_in_turn(site_id, ResultsIn { range, topic: :species })
     else panic("an answer is on its question's topic")
   (site, items)
+}
+
+fn nights_in(site_id: Int, range: Range) -> (Site, List<NightTotal>) {
+  (site, :nights(totals)) = read_in_turn(site_id, ResultsIn { range, topic: :nights })
+    else panic("an answer is on its question's topic")
+  (site, totals)
 }
 
 // ## Taking turns
@@ -139,6 +146,25 @@ fn download_species(_: Member, site_id: Int, range: Only<Range>) -> http.Respons
   sheets.download("site-{site_id}-species.csv", sheet)
 }
 
+fn download_nights(_: Member, site_id: Int, range: Only<Range>) -> http.Response {
+  (site, totals) = nights_in(site_id, range.value)
+  var sheet = csv.Writer.for_people(',', [:words])
+  sheet.write_row(["site", "night", "traps", "individuals", "species", "per_trap", "excluded"])
+  for total in totals {
+    sheet.write_row([
+      site.name,
+      "{total.night}",
+      "{total.traps}",
+      "{total.individuals}",
+      "{total.species}",
+      "{total.per_trap()}",
+      "{total.excluded}",
+    ])
+  }
+
+  sheets.download("site-{site_id}-nights.csv", sheet)
+}
+
 // A missing value is an empty cell, which a spreadsheet leaves out of an average, unlike a 0.
 fn cell<T: Shown>(value: T?) -> Text {
   if value is some(shown) { "{shown}" } else { "" }
@@ -148,11 +174,11 @@ fn cell<T: Shown>(value: T?) -> Text {
 // Its entries belong to a site's id, and last until `forget` is called for that site, or
 // `forget_all` is.
 
-// A list of species can be far larger than the richness, so each has an entry of its own.
-pub type Topic = richness | species
+// A list of species can be far larger than the richness, so each topic has an entry of its own.
+pub type Topic = richness | species | nights
 pub data ResultsIn is Json { range: Range, topic: Topic }
 
-pub type Answer = richness(Richness) | species(List<Observed>)
+pub type Answer = richness(Richness) | species(List<Observed>) | nights(List<NightTotal>)
 pub Answer is Json
 
 ResultsIn is cached.Question<Text> {
@@ -170,6 +196,7 @@ ResultsIn is cached.Question<Text> {
       last reports.survey_of returned survey and match result {
         :richness(found) => @topic is :richness and found == survey.richness()
         :species(items) => @topic is :species and items == survey.species_list()
+        :nights(totals) => @topic is :nights and totals == survey.nightly
       }
     }
 
@@ -178,6 +205,7 @@ ResultsIn is cached.Question<Text> {
     match @topic {
       :richness => :richness(survey.richness())
       :species => :species(survey.species_list())
+      :nights => :nights(survey.nightly)
     }
   }
 }

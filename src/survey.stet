@@ -1,5 +1,5 @@
-// Adds up a site's reports, one at a time in date order, into its curve, its estimate and its
-// list of species.
+// Adds up a site's reports, one at a time in date order, into its curve, its estimate, its
+// list of species and each night's own catch.
 import json { Json }
 import time { Date }
 import ./chains { Chains }
@@ -8,6 +8,16 @@ import ./outcomes { Count, Counts, Outcome }
 
 // The running totals at the end of a night on which at least one trap worked.
 pub data Point { night: Date, trap_nights: Int, individuals: Int, species: Int }
+
+// One night's own catch, in all of the traps that worked. The moths that are `excluded` are in none
+// of the other numbers.
+pub data NightTotal is Json {
+  night: Date,
+  traps: Int,
+  individuals: Int,
+  species: Int,
+  excluded: Int,
+}
 
 // What one trap caught on a night when it worked, which may be nothing.
 pub data Catch { night: Date, counts: Counts }
@@ -22,6 +32,7 @@ pub type Survey {
   totals: Map<Text, Tally> = Map(),
   excluded: Int = 0,
   curve: List<Point> = [],
+  pub readonly nightly: List<NightTotal> = [],
   pub readonly catches: ProofOnly<List<Catch>> = proof_only([]),
 }
   claim every _, tally in @totals { tally.individuals >= 1 }
@@ -108,12 +119,13 @@ pub fn Survey.add(edit self, night: Date, outcome: Outcome) {
   prove point.trap_nights == @catches.size
   prove point.individuals
     == @catches.sum(caught => included_in(caught.counts.entry_list(), @chains))
-  excluded = add_counts(edit @totals, night, counts, @chains)
-  @excluded += excluded
+  added = add_counts(edit @totals, night, counts, @chains)
+  @excluded += added.excluded
   point.trap_nights += 1
-  point.individuals += counts.values().sum() - excluded
+  point.individuals += added.individuals
   point.species = @totals.size
   @curve.push(point)
+  add_to_night(edit @nightly, night, added)
 
   proof later_nights(@totals, old @totals, @catches, Catch { night, counts }, @chains)
   proof later_catch(@catches, Catch { night, counts }, old @curve)
@@ -123,8 +135,10 @@ pub fn Survey.add(edit self, night: Date, outcome: Outcome) {
   prove is_total_of(point, up_to(night, @catches), @chains)
 }
 
-// Returns the number of moths that were excluded.
-fn add_counts(edit totals: Map<Text, Tally>, night: Date, counts: Counts, chains: Chains) -> Int {
+// What one trap adds to its night. `species` leaves out those that another had already caught then.
+data Added { individuals: Int, species: Int, excluded: Int }
+
+fn add_counts(edit totals: Map<Text, Tally>, night: Date, counts: Counts, chains: Chains) -> Added {
   proved require every _, tally in totals { tally.individuals >= 1 }
   claim every _, tally in totals { tally.individuals >= 1 }
   claim every species: Text {
@@ -133,7 +147,8 @@ fn add_counts(edit totals: Map<Text, Tally>, night: Date, counts: Counts, chains
   }
 
   claim sum_of(totals) == sum_of(old totals) + included_in(counts.entry_list(), chains)
-  claim result + included_in(counts.entry_list(), chains) == counts.values().sum()
+  claim result.individuals == included_in(counts.entry_list(), chains)
+  claim result.individuals + result.excluded == counts.values().sum()
   claim totals.size >= (old totals).size
   claim every species: Text {
     is_next_tally(
@@ -147,7 +162,7 @@ fn add_counts(edit totals: Map<Text, Tally>, night: Date, counts: Counts, chains
   claim SpecSet.of(totals.keys())
     == SpecSet.of((old totals).keys()).union(species_caught(counts.entry_list(), chains))
 
-  var excluded = 0
+  var added = Added { individuals: 0, species: 0, excluded: 0 }
   spec var done: [Entry] = []
   for name, count in counts {
     invariant identical(done + _rest.entry_list(), counts.entry_list())
@@ -167,7 +182,8 @@ fn add_counts(edit totals: Map<Text, Tally>, night: Date, counts: Counts, chains
     }
 
     invariant sum_of(totals) == sum_of(old totals) + included_in(done, chains)
-    invariant excluded + included_in(done, chains) == done.sum(entry => entry.value)
+    invariant added.individuals == included_in(done, chains)
+    invariant added.individuals + added.excluded == done.sum(entry => entry.value)
     invariant every species: Text {
       totals.has(species)
         == ((old totals).has(species) or species_caught(done, chains).has(species))
@@ -177,12 +193,15 @@ fn add_counts(edit totals: Map<Text, Tally>, night: Date, counts: Counts, chains
     if count == 0 { continue }
 
     species = chains.species_of(name) else {
-      excluded += count
+      added.excluded += count
       continue
     }
 
     first = Tally { individuals: 0, nights: 1, first_night: night, last_night: night }
     edit tally = totals.get_or_insert(species, first)
+    is_new_tonight = tally.individuals == 0 or tally.last_night != night
+    if is_new_tonight { added.species += 1 }
+    added.individuals += count
     tally.individuals += count
     if tally.last_night != night {
       tally.nights += 1
@@ -190,7 +209,26 @@ fn add_counts(edit totals: Map<Text, Tally>, night: Date, counts: Counts, chains
     }
   }
 
-  excluded
+  added
+}
+
+fn add_to_night(edit nightly: List<NightTotal>, night: Date, added: Added) {
+  if nightly.last()?.night != some(night) {
+    nightly.push(NightTotal { night, traps: 0, individuals: 0, species: 0, excluded: 0 })
+  }
+
+  edit total = nightly[nightly.size - 1]
+  total.traps += 1
+  total.individuals += added.individuals
+  total.species += added.species
+  total.excluded += added.excluded
+}
+
+pub type Mean = Decimal(2)
+
+pub fn NightTotal.per_trap(self) -> Mean {
+  Mean.from_ratio(@individuals, @traps, :half_up)
+    else panic("a trap worked that night, and one report's moths fit in a Decimal")
 }
 
 // `nights` counts the dates on which a trap worked, and `trap_nights` counts each such trap.
