@@ -571,6 +571,7 @@ test "results are kept until their own site gets an upload" {
     upload(trap, "2026-06-01", catch_of(1))
     expect individuals(root, site) == 1
     expect root.get("{site}/species").int_at("items.0.individuals") == 1
+    expect sheet_at(root, "{site}/nights.csv")[1] == "Wytham|2026-06-01|1|1|1|1.00|0"
 
     // The results only show this change once they're worked out again.
     behind_the_servers_back(db.unchecked(`update report set counts = '{"a": 100}'`))
@@ -578,10 +579,12 @@ test "results are kept until their own site gets an upload" {
     wait(25h)
     expect individuals(root, site) == 1 and individuals(root, "/sites/2") == 7
     expect root.get("{site}/species").int_at("items.0.individuals") == 1
+    expect sheet_at(root, "{site}/nights.csv")[1] == "Wytham|2026-06-01|1|1|1|1.00|0"
 
     upload(trap, "2026-06-02", catch_of(1))
     expect individuals(root, site) == 101
     expect root.get("{site}/species").int_at("items.0.individuals") == 101
+    expect sheet_at(root, "{site}/nights.csv")[1] == "Wytham|2026-06-01|1|100|1|100.00|0"
   })
 }
 

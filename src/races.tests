@@ -8,7 +8,7 @@ import server/scenarios { TestClient, set_peer, wait }
 import server/test_db
 import ./helpers {
   add_controller, add_member, ask_for_key, behind_the_servers_back, catch_of, correct, dead_bulb,
-  individuals, password_of, upload, with_key, with_trap,
+  individuals, password_of, sheet_at, upload, with_key, with_trap,
 }
 
 with scenarios
@@ -74,13 +74,14 @@ test "wherever an upload falls in a long read, the reads that follow it include 
   })
 }
 
-// Both show whether the one moth that was caught is excluded.
-type Route = richness | species
+// Each shows whether the one moth that was caught is excluded.
+type Route = richness | species | nights
 
 fn is_counted(member: TestClient, shown: Route) -> Bool {
   match shown {
     :richness => individuals(member, "/sites/1") == 1
     :species => member.get("/sites/1/species").int_at("items.size") == 1
+    :nights => sheet_at(member, "/sites/1/nights.csv")[1] == "Wytham|2026-06-01|1|1|1|1.00|0"
   }
 }
 

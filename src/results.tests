@@ -119,6 +119,19 @@ fn expected_species(worked: [Sent]) -> List<Text> {
   })
 }
 
+// Returns the rows of nights.csv, from the night onward. Each is made from that night's reports
+// alone, so it can't depend on the range.
+fn expected_nights(model: Model, as_sent: [Sent]) -> List<Text> {
+  Set.of(as_sent.map(sent => Int(sent.day))).keys().sorted().map(day => {
+    traps = as_sent.filter(sent => sent.day == day)
+    moths = moths_in(traps.map(sent => model.corrected(sent)))
+    hundredths = (200 * moths.size + traps.size) / (2 * traps.size)
+    per_trap = "{hundredths / 100}.{(hundredths % 100).zero_pad(2)}"
+    excluded = moths_in(traps).size - moths.size
+    "{night_of(day)}|{traps.size}|{moths.size}|{Set.of(moths).size}|{per_trap}|{excluded}"
+  })
+}
+
 // Returns the numbers of nights, trap-nights, individuals and species.
 fn running_totals(worked: [Sent]) -> Text {
   moths = moths_in(worked)
@@ -166,6 +179,9 @@ fn check_answers(member: TestClient, model: Model, question: Question) {
     == json.decode<SpeciesList>(member.get(question.path("species")).body).items.map(item => {
       "{item.species}|{item.individuals}|{item.nights}|{item.first_night}|{item.last_night}"
     })
+
+  expect sheet_at(member, question.path("nights.csv"))[1..]
+    == expected_nights(model, as_sent).map(row => "{site}|{row}")
 }
 
 const questions: List<Question> = [

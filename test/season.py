@@ -1,10 +1,11 @@
 #!/usr/bin/env python3
 # Runs a long season through two copies of the built server, which share a database, and compares
 # their results with a plain count. It then races uploads and corrections against reads, and tries
-# the largest reports, page of traps and chain of corrections that are allowed.
+# the largest reports, sheet of nights, page of traps and chain of corrections that are allowed.
 import collections
 import csv
 import datetime
+import decimal
 import http.client
 import json
 import os
@@ -72,6 +73,26 @@ def random_report(rng, n):
     return {"counts": collections.Counter(f"species {moth}" for moth in moths)}
 
 
+def nightly_rows(reports, first, last, ends):
+    """Returns the rows of nights.csv, from the night onward."""
+    worked = collections.defaultdict(list)
+    for (date, _), report in reports.items():
+        if first <= date <= last and "counts" in report:
+            worked[date].append(report["counts"])
+
+    rows = []
+    for date, traps in sorted(worked.items()):
+        moths = collections.Counter()
+        for counts in traps:
+            for name, count in counts.items():
+                moths[ends.get(name, name)] += count
+        excluded = moths.pop(None, 0)
+        individuals = sum(moths.values())
+        per_trap = (decimal.Decimal(individuals) / len(traps)).quantize(decimal.Decimal("0.01"), decimal.ROUND_HALF_UP)
+        rows.append(list(map(str, [date, len(traps), individuals, len(+moths), per_trap, excluded])))
+    return rows
+
+
 def check_results(root, site, reports, first=night(0), last=night(NIGHTS), ends={}):
     """`ends` has the species that each corrected name counts as, or None if it's excluded."""
     totals, curve, excluded, dates = collections.Counter(), {}, 0, collections.defaultdict(set)
@@ -87,6 +108,7 @@ def check_results(root, site, reports, first=night(0), last=night(NIGHTS), ends=
     f1, f2 = (list(totals.values()).count(n) for n in (1, 2))
     chao1 = len(totals) + f1 * (f1 - 1) / (2 * (f2 + 1))
     listed = [[name, totals[name], len(on), min(on), max(on)] for name, on in sorted(dates.items())]
+    nightly = nightly_rows(reports, first, last, ends)
 
     query = f"?from={first}&to={last}"
     for port in PORTS:
@@ -105,6 +127,11 @@ def check_results(root, site, reports, first=night(0), last=night(NIGHTS), ends=
         assert [list(item.values()) for item in items] == listed
         rows = call(root, "GET", f"{site}/species.csv{query}", port=port)
         assert [list(row.values())[1:] for row in rows] == [list(map(str, item)) for item in listed]
+
+        rows = call(root, "GET", f"{site}/nights.csv{query}", port=port)
+        assert [list(row.values())[1:] for row in rows] == nightly
+        for column in ["individuals", "excluded"]:
+            assert sum(int(row[column]) for row in rows) == found[column]
 
 
 def check_season(root):
@@ -230,6 +257,26 @@ def check_longest_chain(root, site, reports):
     check_results(root, site, reports, ends={longest_name(n): longest_name(last) for n in range(first, last)})
 
 
+def check_longest_sheet(root):
+    """Every night since 1900 has a report, at a site with the longest name. They're put straight
+    into the database, since uploading them would take minutes."""
+    name = "\U0001f98b" * 100
+    site, _ = add_site(root, name, 1)
+    nights = (datetime.date.today() - datetime.date(1900, 1, 1)).days + 1
+    subprocess.run(["psql", os.environ["DATABASE_URL"], "-qc", f"""
+        insert into report (site_id, night, trap_id, counts, received_at)
+        select site_id, date '1900-01-01' + n, id, json_build_object('a', n + 1), now()
+        from trap, generate_series(0, {nights - 1}) n where site_id = {site.split("/")[-1]};
+        analyze report
+        """], check=True)
+
+    rows = call(root, "GET", f"{site}/nights.csv")
+    dates = [str(datetime.date(1900, 1, 1) + datetime.timedelta(days=n)) for n in range(nights)]
+    assert [list(row.values()) for row in rows] == [
+        [name, date, "1", str(n), "1", f"{n}.00", "0"] for n, date in enumerate(dates, 1)
+    ]
+
+
 def check_largest_page_of_traps(root):
     site, _ = add_site(root, "Barro Colorado", 101)
     first = call(root, "GET", f"{site}/traps")
@@ -249,6 +296,7 @@ try:
     check_races(root)
     check_loops(root)
     site, reports = check_largest_reports(root)
+    check_longest_sheet(root)
     check_largest_page_of_traps(root)
     check_longest_chain(root, site, reports)
 finally:
