@@ -68,6 +68,16 @@ pub type Survey {
   claim every caught in @catches { @curve.last() is some(last) and caught.night <= last.night }
   claim SpecSet.of(@totals.keys()) == species_in(@catches, @chains)
 
+  // **Those nights each have a total, which is that of their own catches alone.** So it's the same
+  // whichever other nights were added.
+  claim @nightly.size == @curve.size
+  claim every at in 0..@nightly.size { @nightly[at].night == @curve[at].night }
+  claim every total in @nightly { is_night_of(total, on(total.night, @catches), @chains) }
+
+  // **The nights' totals add up to the whole range's.**
+  claim @nightly.sum(total => total.individuals) == sum_of(@totals)
+  claim @nightly.sum(total => total.excluded) == @excluded
+
 pub fn Survey.new(take chains: Chains) -> Survey {
   claim result.totals.is_empty() and result.curve.is_empty() and result.catches.is_empty()
   claim identical(result.chains, old chains)
@@ -127,6 +137,9 @@ pub fn Survey.add(edit self, night: Date, outcome: Outcome) {
   @curve.push(point)
   add_to_night(edit @nightly, night, added)
 
+  proof species_of_night(old @totals, @catches, Catch { night, counts }, @chains)
+  proof nights_in_order(old @nightly, old @curve, @catches, night)
+  proof later_total(@nightly, old @nightly, @catches, Catch { night, counts }, added, @chains)
   proof later_nights(@totals, old @totals, @catches, Catch { night, counts }, @chains)
   proof later_catch(@catches, Catch { night, counts }, old @curve)
   @catches = proof_only(@catches + [Catch { night, counts }])
@@ -150,6 +163,7 @@ fn add_counts(edit totals: Map<Text, Tally>, night: Date, counts: Counts, chains
   claim result.individuals == included_in(counts.entry_list(), chains)
   claim result.individuals + result.excluded == counts.values().sum()
   claim totals.size >= (old totals).size
+  claim result.species == new_on(night, old totals, counts.entry_list(), chains)
   claim every species: Text {
     is_next_tally(
       totals.get(species),
@@ -183,6 +197,7 @@ fn add_counts(edit totals: Map<Text, Tally>, night: Date, counts: Counts, chains
 
     invariant sum_of(totals) == sum_of(old totals) + included_in(done, chains)
     invariant added.individuals == included_in(done, chains)
+    invariant added.species == new_on(night, old totals, done, chains)
     invariant added.individuals + added.excluded == done.sum(entry => entry.value)
     invariant every species: Text {
       totals.has(species)
@@ -213,6 +228,12 @@ fn add_counts(edit totals: Map<Text, Tally>, night: Date, counts: Counts, chains
 }
 
 fn add_to_night(edit nightly: List<NightTotal>, night: Date, added: Added) {
+  claim is_next_nightly(nightly, old nightly, night, added)
+  claim nightly.sum(total => total.individuals)
+    == (old nightly).sum(total => total.individuals) + added.individuals
+  claim nightly.sum(total => total.excluded)
+    == (old nightly).sum(total => total.excluded) + added.excluded
+
   if nightly.last()?.night != some(night) {
     nightly.push(NightTotal { night, traps: 0, individuals: 0, species: 0, excluded: 0 })
   }
@@ -227,6 +248,11 @@ fn add_to_night(edit nightly: List<NightTotal>, night: Date, added: Added) {
 pub type Mean = Decimal(2)
 
 pub fn NightTotal.per_trap(self) -> Mean {
+  // **It's the nearest hundredth, and the greater one if two are as near.**
+  claim if @traps >= 1 and @individuals >= 0 {
+    -@traps < 2 * (result.units * @traps - 100 * @individuals) <= @traps
+  }
+
   Mean.from_ratio(@individuals, @traps, :half_up)
     else panic("a trap worked that night, and one report's moths fit in a Decimal")
 }
@@ -261,6 +287,10 @@ pub fn Survey.richness(self) -> Richness {
   claim result.individuals
     == @catches.sum(caught => included_in(caught.counts.entry_list(), @chains))
   claim result.individuals + result.excluded == @catches.sum(caught => caught.counts.values().sum())
+
+  // **The nights' own totals add up to both.**
+  claim result.individuals == @nightly.sum(total => total.individuals)
+  claim result.excluded == @nightly.sum(total => total.excluded)
 
   // **The estimate is never below the number of species observed,** and nor is its interval.
   claim if result.chao1 is some(found) { found.estimate.units >= 100 * result.observed_species }
@@ -378,6 +408,52 @@ spec fn is_total_of(point: Point, catches: [Catch], chains: Chains) -> Bool {
     and point.species == species_in(catches, chains).size()
 }
 
+spec fn on(night: Date, catches: [Catch]) -> [Catch] {
+  catches.filter(caught => caught.night == night)
+}
+
+spec fn is_night_of(total: NightTotal, catches: [Catch], chains: Chains) -> Bool {
+  total.traps == catches.size
+    and total.individuals == catches.sum(caught => included_in(caught.counts.entry_list(), chains))
+    and total.individuals + total.excluded == catches.sum(caught => caught.counts.values().sum())
+    and total.species == species_in(catches, chains).size()
+}
+
+// The number of species in `entries` that `totals` doesn't have as last caught on `night`.
+spec fn new_on(night: Date, totals: Map<Text, Tally>, entries: [Entry], chains: Chains) -> Int {
+  last = entries.last() else return 0
+  earlier = entries[..entries.size - 1]
+  is_new = last.value > 0
+    and chains.species_of(last.key) is some(species)
+    and counted_as(species, earlier, chains) == 0
+    and totals.get(species)?.last_night != some(night)
+  new_on(night, totals, earlier, chains) + if is_new { 1 } else { 0 }
+}
+
+// How a report for `night` changes the nights' totals.
+spec fn is_next_nightly(
+  after: [NightTotal],
+  before: [NightTotal],
+  night: Date,
+  added: Added,
+) -> Bool {
+  is_begun = before.last()?.night == some(night)
+  at = if is_begun { before.size - 1 } else { before.size }
+  was = if is_begun {
+    before[at]
+  } else {
+    NightTotal { night, traps: 0, individuals: 0, species: 0, excluded: 0 }
+  }
+
+  after.size == at + 1
+    and after[..at] == before[..at]
+    and after[at].night == night
+    and after[at].traps == was.traps + 1
+    and after[at].individuals == was.individuals + added.individuals
+    and after[at].species == was.species + added.species
+    and after[at].excluded == was.excluded + added.excluded
+}
+
 spec fn moths_of(species: Text, catches: [Catch], chains: Chains) -> Int {
   catches.sum(caught => counted_as(species, caught.counts.entry_list(), chains))
 }
@@ -490,6 +566,120 @@ proof fn later_nights(
 proof fn later_night(after: Tally?, before: Tally?, nights: SpecSet<Date>, night: Date) {
   require has_nights(before, nights), if before is some(tally) { tally.last_night <= night }
   claim if is_next_tally(after, before, night, true) { has_nights(after, nights.with_key(night)) }
+}
+
+// Only the last of the totals can be for a night that's no earlier than the others.
+proof fn nights_in_order(nightly: [NightTotal], curve: [Point], catches: [Catch], night: Date) {
+  require is_rising(curve), nightly.size == curve.size
+  require every at in 0..nightly.size { nightly[at].night == curve[at].night }
+  require if curve.last() is some(last) { last.night <= night }
+  require every caught in catches { curve.last() is some(last) and caught.night <= last.night }
+  claim every at in 0..nightly.size - 1 { nightly[at].night < night }
+  claim nightly.last()?.night == some(night) or on(night, catches).size == 0
+}
+
+// A catch adds to its own night's total, and leaves the others as they were.
+proof fn later_total(
+  after: [NightTotal],
+  before: [NightTotal],
+  catches: [Catch],
+  caught: Catch,
+  added: Added,
+  chains: Chains,
+) {
+  require every total in before { is_night_of(total, on(total.night, catches), chains) }
+  require every at in 0..before.size - 1 { before[at].night < caught.night }
+  require before.last()?.night == some(caught.night) or on(caught.night, catches).size == 0
+  require is_next_nightly(after, before, caught.night, added)
+  require added.individuals == included_in(caught.counts.entry_list(), chains)
+  require added.individuals + added.excluded == caught.counts.values().sum()
+  require species_in(on(caught.night, catches) + [caught], chains).size()
+    == species_in(on(caught.night, catches), chains).size() + added.species
+  claim every total in after {
+    is_night_of(total, on(total.night, catches + [caught]), chains)
+  }
+
+  prove identical(on(caught.night, catches + [caught]), on(caught.night, catches) + [caught])
+  prove is_night_of(after[after.size - 1], on(caught.night, catches) + [caught], chains)
+  prove every at in 0..after.size - 1 {
+    after[at] == before[at] and after[at].night != caught.night
+  }
+
+  prove every at in 0..after.size - 1 {
+    identical(on(after[at].night, catches + [caught]), on(after[at].night, catches))
+  }
+}
+
+// The species that a catch adds to its night are those that weren't last caught on it.
+proof fn species_of_night(
+  totals: Map<Text, Tally>,
+  catches: [Catch],
+  caught: Catch,
+  chains: Chains,
+) {
+  require every _, tally in totals { tally.last_night <= caught.night }
+  require every species: Text {
+    has_nights(totals.get(species), nights_of(species, catches, chains))
+  }
+
+  claim species_in(on(caught.night, catches) + [caught], chains).size()
+    == species_in(on(caught.night, catches), chains).size()
+      + new_on(caught.night, totals, caught.counts.entry_list(), chains)
+
+  spec so_far = species_in(on(caught.night, catches), chains)
+  prove every species: Text {
+    so_far.has(species) == (totals.get(species)?.last_night == some(caught.night))
+  } by {
+    caught_on(species, caught.night, catches, chains)
+  }
+
+  count_new(so_far, caught.night, totals, caught.counts.entry_list(), chains)
+}
+
+proof fn count_new(
+  so_far: SpecSet<Text>,
+  night: Date,
+  totals: Map<Text, Tally>,
+  entries: [Entry],
+  chains: Chains,
+) {
+  require every species: Text {
+    so_far.has(species) == (totals.get(species)?.last_night == some(night))
+  }
+
+  claim so_far.union(species_caught(entries, chains)).size()
+    == so_far.size() + new_on(night, totals, entries, chains)
+
+  last = entries.last() else return
+  earlier = entries[..entries.size - 1]
+  count_new(so_far, night, totals, earlier, chains)
+  if last.value > 0 and chains.species_of(last.key) is some(species) {
+    has_moths(species, earlier, chains)
+    prove so_far.union(species_caught(entries, chains))
+      == so_far.union(species_caught(earlier, chains)).with_key(species)
+  }
+}
+
+proof fn caught_on(species: Text, night: Date, catches: [Catch], chains: Chains) {
+  claim species_in(on(night, catches), chains).has(species)
+    == nights_of(species, catches, chains).has(night)
+
+  last = catches.last() else return
+  earlier = catches[..catches.size - 1]
+  caught_on(species, night, earlier, chains)
+  has_moths(species, last.counts.entry_list(), chains)
+  prove identical(catches, earlier + [last])
+  prove identical(
+    on(night, catches),
+    if last.night == night { on(night, earlier) + [last] } else { on(night, earlier) },
+  )
+}
+
+proof fn has_moths(species: Text, entries: [Entry], chains: Chains) {
+  claim counted_as(species, entries, chains) >= 0
+  claim species_caught(entries, chains).has(species) == (counted_as(species, entries, chains) > 0)
+
+  if entries.size > 0 { has_moths(species, entries[..entries.size - 1], chains) }
 }
 
 proof fn as_many_as_keys(totals: Map<Text, Tally>, species: SpecSet<Text>) {
