@@ -179,8 +179,8 @@ fn add_counts(edit totals: Map<Text, Tally>, night: Date, counts: Counts, chains
   var added = Added { individuals: 0, species: 0, excluded: 0 }
   spec var done: [Entry] = []
   for name, count in counts {
+    // `done` has the entries that have been added so far.
     invariant identical(done + _rest.entry_list(), counts.entry_list())
-    invariant every _, tally in totals { tally.individuals >= 1 }
     invariant every species: Text {
       total_of(species, totals) == total_of(species, old totals) + counted_as(species, done, chains)
     }
@@ -196,9 +196,7 @@ fn add_counts(edit totals: Map<Text, Tally>, night: Date, counts: Counts, chains
     }
 
     invariant sum_of(totals) == sum_of(old totals) + included_in(done, chains)
-    invariant added.individuals == included_in(done, chains)
     invariant added.species == new_on(night, old totals, done, chains)
-    invariant added.individuals + added.excluded == done.sum(entry => entry.value)
     invariant every species: Text {
       totals.has(species)
         == ((old totals).has(species) or species_caught(done, chains).has(species))
@@ -599,15 +597,7 @@ proof fn later_total(
     is_night_of(total, on(total.night, catches + [caught]), chains)
   }
 
-  prove identical(on(caught.night, catches + [caught]), on(caught.night, catches) + [caught])
   prove is_night_of(after[after.size - 1], on(caught.night, catches) + [caught], chains)
-  prove every at in 0..after.size - 1 {
-    after[at] == before[at] and after[at].night != caught.night
-  }
-
-  prove every at in 0..after.size - 1 {
-    identical(on(after[at].night, catches + [caught]), on(after[at].night, catches))
-  }
 }
 
 // The species that a catch adds to its night are those that weren't last caught on it.
@@ -668,11 +658,6 @@ proof fn caught_on(species: Text, night: Date, catches: [Catch], chains: Chains)
   earlier = catches[..catches.size - 1]
   caught_on(species, night, earlier, chains)
   has_moths(species, last.counts.entry_list(), chains)
-  prove identical(catches, earlier + [last])
-  prove identical(
-    on(night, catches),
-    if last.night == night { on(night, earlier) + [last] } else { on(night, earlier) },
-  )
 }
 
 proof fn has_moths(species: Text, entries: [Entry], chains: Chains) {
