@@ -27,3 +27,26 @@ All of it was on the built program, with two copies sharing one database.
 - 40 callers uploading, correcting and reading at once, and a caller hanging up while others waited for the same result. An upload took 17 ms while 60 long ranges were asked for.
 - Cutting the database's connections and killing a server during uploads. All 18,614 that were accepted were kept.
 - A site of 73,000 reports, whose results took about a second, and were then kept.
+
+## 2027-01-07, a second review, of 921c4f9
+No new bug. The code is as it was for the review above, and a NUL in a failure's reason is still refused.
+
+### For the owner to decide
+These are besides the six above, and I saw each happen.
+1. **Set up as README.md says, a stranger can keep a member from logging in.** It says to put HTTPS in front and to set `HOSTS`, but doesn't mention `STET_BEHIND_PROXY`, without which all of a proxy's callers count as one. I sent a proxy's headers for two addresses. While one kept guessing at `root`'s password, the other got 429 for the right one. Sessions and uploads went on. With `STET_BEHIND_PROXY=https`, it logged in at once. That's the library's way of holding off callers, and its log names the setting, so I don't count it as a bug. Should README.md give the setting?
+2. **An invisible character loses the whole night, and no member is told.** An upload of `Arctia caja` 40 and `\ufeffNoctua pronuba` 1 gets 400, which doesn't say which name. A controller could send that if its species list was saved with a byte-order mark. A soft hyphen, or `♀️` typed as an emoji, is refused in the same way. The list of reports shows nothing for that night, and a correction can't help. It's like the fifth gap above, but would drop every night on which that species came.
+3. **Punctuation that looks the same makes another species.** One moth each of `Blair's Shoulder-knot`, the same with a curly apostrophe, and the same with a non-breaking hyphen gave 3 species and an estimate of 6.00. Corrections can join them, once someone notices. Should they be matched, as case and spacing are?
+4. **A correction can match nothing, with no warning.** species.csv shows a species that's uploaded as a checklist number, `73.342`, as `'73.342`. A correction of the name as it's shown there got 201 and changed no result.
+
+### What I tried
+I used the built program and the release, and looked where the review above didn't.
+- README.md's commands as they're written, and its host names behind a proxy's headers.
+- Four first starts at once, an upgrade from fc16158 with both builds running, and starting with a member's or a removed owner's name.
+- Restoring a backup under two running servers, which then showed no old results, and a database with another date style, time zone, client encoding and isolation level.
+- Pools of 1 to 4 connections under mixed requests, a server on one core, and one that was frozen during corrections, which held up another's for 3 s.
+- 300 traps uploading at once, 365 nights from one trap at once, and uploads beside a revoked key's retries.
+- Uploads that were chunked, cut short, sent at 100 bytes a second, or had their key revoked partway through the body.
+- Removing an admin 40 times while they added members, keys and corrections on another server. Nothing was saved after the removal was answered.
+- 78,000 letters, marks and signs in species' names. Each name that was listed stayed the same when it was uploaded again.
+- The interval for one species of 700 to 749 moths, where its terms underflow, and for 200,000 singletons.
+- Whether time grows faster than the data, with old and new database statistics. It didn't: 292,000 reports took 5 s. With a chain of 10,000 corrections built from its far end, one took about 20 ms.
