@@ -1,7 +1,7 @@
 # Notes
 
 ## Open questions
-- Should nights.csv show failures? Its ticket asks for a row for each date on which any trap "has uploaded", and for the traps that "were run", and doesn't mention failure reports. Counting those would show a dead bulb as a night with no moths, or lower `per_trap`, against rule 1. So a trap that failed isn't in `traps`, and a date with only failures has no row. If you want to see them, they could have a column of their own, with the catch left blank on such a date.
+None.
 
 ## Rules that must always hold
 1. A failed night adds nothing to any estimate, to any point on the curve or to the count of nights. It's never read as a night with no catch, so it adds nothing to nights.csv either.
@@ -23,7 +23,8 @@
 
 ## Other rules
 - One database is one project, and each member sees all of its sites.
-- A night counts once if any of the site's traps worked, with the catch of those that did. A trap that failed adds nothing, not even to `trap_nights`, or to `traps` in nights.csv.
+- A night counts once if any of the site's traps worked, with the catch of those that did. A trap that failed adds nothing, not even to `trap_nights`.
+- In nights.csv, a trap that failed isn't in `traps` or `per_trap`, a date with only failures has no row, and failures get no column.
 - The curve is the collector's, in date order. It isn't smoothed by rarefaction.
 - Chao1 is `S + f1(f1 - 1) / (2(f2 + 1))`, with no `(n - 1) / n` factor.
 - A trap has no quota and no first night. Nights that were sent by mistake are taken out of the results by uploading a failure for each.
