@@ -106,6 +106,15 @@ test "a trap is listed at its own site, where its name is unique" {
   })
 }
 
+test "a site's or a trap's name with a NUL is refused, by an error that names the field" {
+  with_trap((root, site, _) => {
+    for path in ["/sites", "{site}/traps"] {
+      refusal = root.post(path, named("a\u{0}b"))
+      expect refusal.status() == 400 and refusal.text_at("error").starts_with("name: ")
+    }
+  })
+}
+
 test "making a key takes an ecologist and their password" {
   with_server(() => {
     (eco, rae) = (add_member("eco", "ecologist"), add_member("rae", "researcher"))
@@ -242,7 +251,6 @@ test "an upload that's unclear is refused, and leaves the last one alone" {
       `{"counts": {}, "failure": "dead bulb"}`,
       `{"counts": {}, "faliure": "dead bulb"}`,
       `{"failure": ""}`,
-      `{"failure": "a\u0000b"}`,
       `{"counts": {"a": -1}}`,
       `{"counts": {"a": 1.5}}`,
       `{"counts": {"a": null}}`,
@@ -254,6 +262,29 @@ test "an upload that's unclear is refused, and leaves the last one alone" {
     ]
     for body in unclear { expect trap.put("/nights/2026-06-01", body).status() == 400 }
     expect root.get("{site}/reports").body == before
+  })
+}
+
+fn failure_of(reason: Str) -> Text { json.object().put("failure", reason).finish() }
+
+test "a failure whose reason has a NUL takes its night out of the results" {
+  with_trap((root, site, trap) => {
+    upload(trap, "2026-06-02", `{"counts": {}}`)
+    upload(trap, "2026-06-02", `{"failure": "dead bulb\u0000"}`)
+    expect root.get("{site}/richness").int_at("nights") == 0
+    expect sheet_at(root, "{site}/nights.csv") == [night_headings]
+    expect root.get("{site}/reports").text_at("items.0.failure") == "dead bulb\u{fffd}"
+
+    upload(trap, "2026-06-02", failure_of("\u{0}".repeat(1_000)))
+    too_long = trap.put("/nights/2026-06-02", failure_of("\u{0}".repeat(1_001)))
+    expect too_long.status() == 400 and too_long.text_at("field") == "failure"
+  })
+}
+
+test "a reason that was cut in the middle of an emoji is accepted" {
+  with_trap((root, site, trap) => {
+    upload(trap, "2026-06-02", `{"failure": "dead bulb \ud83d"}`)
+    expect root.get("{site}/reports").text_at("items.0.failure") == "dead bulb \u{fffd}"
   })
 }
 
