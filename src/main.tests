@@ -288,6 +288,54 @@ test "a reason that was cut in the middle of an emoji is accepted" {
   })
 }
 
+// What one of JSON's escapes can stand for.
+type CodeUnit = control(Control) | surrogate(Surrogate) | other(u16)
+type Control = u16 where it < 0x20
+type Surrogate = u16 where 0xd800 <= it <= 0xdfff
+type CodeUnits = List<CodeUnit> where 1 <= it.size <= 20
+
+// Returns an object whose one field is a string of those escapes.
+fn escaped(field: Str, units: [CodeUnit]) -> Text {
+  escapes = units.map(unit => match unit {
+    :control(code) => "\\u{Int(code).hex(4)}"
+    :surrogate(code) => "\\u{Int(code).hex(4)}"
+    :other(code) => "\\u{Int(code).hex(4)}"
+  })
+
+  "\{\"{field}\": \"{escapes.join("")}\"}"
+}
+
+test "a failure replaces its night's counts, whichever characters its reason has" (
+  units: CodeUnits,
+) {
+  with_trap((root, site, trap) => {
+    body = escaped("failure", units)
+    upload(trap, "2026-06-02", catch_of(1))
+    upload(trap, "2026-06-02", body)
+    expect root.get("{site}/richness").int_at("nights") == 0
+
+    sent = json.parse(body).at("failure").text().char_list()
+    expect root.get("{site}/reports").text_at("items.0.failure").char_list()
+      == sent.map(c => if Int(c) == 0 { '\u{fffd}' } else { c })
+  })
+}
+
+test "a site's or a trap's name is kept as it's sent, or refused by an error that names the field" {
+  with_trap((root, site, _) => {
+    for code in List.filled_by(0xa1, n => n) + [0xd800, 0xfeff, 0xffff] {
+      body = escaped("name", [:other(0x61), :other(u16(code))])
+      for path in ["/sites", "{site}/traps"] {
+        reply = root.post(path, body)
+        if reply.status() == 201 {
+          expect reply.text_at("name") == json.parse(body).at("name").text()
+        } else {
+          expect reply.status() == 400 and reply.text_at("field") == "name"
+        }
+      }
+    }
+  })
+}
+
 test "a night is a date from 1900 until tomorrow" {
   with_trap((_, _, trap) => {
     for night in ["1900-01-01", "2027-03-02"] { upload(trap, night, dead_bulb) }

@@ -209,6 +209,17 @@ def check_loops(root):
                 call(root, "DELETE", f"/corrections/{correction['id']}")
 
 
+def check_every_character(root):
+    """Every character is sent in one of the longest reasons."""
+    site, [key] = add_site(root, "Dungeness", 1)
+    characters = "".join(chr(code) for code in range(0x110000) if not 0xD800 <= code <= 0xDFFF)
+    for at in range(0, len(characters), 1_000):
+        reason = characters[at:at + 1_000]
+        call(key, "PUT", f"/nights/{night(0)}", {"failure": reason})
+        [report] = call(root, "GET", f"{site}/reports")["items"]
+        assert report["failure"] == reason.replace("\0", "\ufffd")
+
+
 def longest_name(number):
     """It's 200 bytes, and json.dumps writes each é as six."""
     return "é" * 97 + f"{number:06}"
@@ -295,6 +306,7 @@ try:
     check_season(root)
     check_races(root)
     check_loops(root)
+    check_every_character(root)
     site, reports = check_largest_reports(root)
     check_longest_sheet(root)
     check_largest_page_of_traps(root)
