@@ -20,6 +20,7 @@ None.
 14. A correction never changes a report, or whether an upload is accepted.
 15. The `individuals` in nights.csv add up to those of the richness for the same range, and so do its `excluded`.
 16. A night's row in nights.csv is the same in every range that includes it.
+17. No failure report is refused for which characters its reason has.
 
 ## Other rules
 - One database is one project, and each member sees all of its sites.
@@ -37,7 +38,8 @@ None.
 - A correction with a null in it is in neither form, and is refused.
 - A correction that could be refused for several reasons is given the first of these: its name has one, it would make a loop, there are 10,000.
 - A species with a count of 0 is stored, but wasn't observed.
-- A report can have 5,000 species, with names of 200 bytes as they're sent, and a billion moths of each. A failure's reason is any text of 1 to 1,000 characters.
+- A report can have 5,000 species, with names of 200 bytes as they're sent, and a billion moths of each.
+- A failure's reason is any text of 1 to 1,000 characters. A NUL, or half of a surrogate pair, counts as one and is listed as U+FFFD. The body still has to be JSON in UTF-8, so a control character has to be escaped.
 - A trap whose whole catch is excluded still worked that night.
 - If no moth was caught in the range, or all were excluded, there's no estimate: `chao1` is null, and its cells in the spreadsheet are empty.
 - The interval is Chao's log-normal one. That's undefined with fewer than two singletons, and it then runs from the number observed up to Chao's bound for that case.
@@ -50,7 +52,7 @@ None.
 - In a spreadsheet, a site's or a species' name that would run as a formula or be changed as a number has a `'` before it.
 - A trap stays at its site. One that's moved is added again at the new site, with a new key.
 - A trap's key goes on working after the member who made it is removed. The list of traps says when each working key was made and by whom, and shows no part of it. A maker who has been removed is null, even if their name is used again.
-- The names of sites and traps are 1 to 100 characters. A site's is unique, and a trap's is unique at its site. They're compared exactly, so `Wytham` and `wytham` are two sites.
+- The names of sites and traps are 1 to 100 characters, with no NUL. A site's is unique, and a trap's is unique at its site. They're compared exactly, so `Wytham` and `wytham` are two sites.
 - A member's name is up to 64 bytes, and is unique whatever its case. A password has at least 8 characters.
 - To change a member's role or replace a forgotten password, an admin removes the member and adds them again. Only an owner can remove an admin.
 - Starting the server with a new `ADMIN_NAME` adds another owner, who can remove those who were added before them. Starting it with a removed owner's name doesn't bring them back.

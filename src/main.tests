@@ -222,10 +222,12 @@ test "a second upload for a night replaces the first, whichever kind each is" {
     failed = root.get("{site}/reports")
     expect failed.text_at("items.0.failure") == "dead bulb" and not failed.contains("counts")
 
-    upload(trap, "2026-06-01", `{"counts": {}}`)
-    empty = root.get("{site}/reports")
-    expect empty.json_at("items.0.counts") == `{}` and not empty.contains("failure")
-    expect empty.int_at("items.size") == 1
+    for body in [`{"counts": {}}`, `{"counts": {}, "failure": null}`] {
+      upload(trap, "2026-06-01", body)
+      empty = root.get("{site}/reports")
+      expect empty.json_at("items.0.counts") == `{}` and not empty.contains("failure")
+      expect empty.int_at("items.size") == 1
+    }
   })
 }
 
@@ -251,6 +253,9 @@ test "an upload that's unclear is refused, and leaves the last one alone" {
       `{"counts": {}, "failure": "dead bulb"}`,
       `{"counts": {}, "faliure": "dead bulb"}`,
       `{"failure": ""}`,
+      `{"failure": null}`,
+      `{"failure": 1}`,
+      `{"failure": "a", "failure": "b"}`,
       `{"counts": {"a": -1}}`,
       `{"counts": {"a": 1.5}}`,
       `{"counts": {"a": null}}`,

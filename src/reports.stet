@@ -32,7 +32,10 @@ pub fn add_routes(edit router: http.Router<Text>) {
 // ## Uploading
 
 type Reason = Text where 1 <= it.char_count() <= 1_000
-data Upload is Json { counts: Counts?, failure: Reason? }
+
+// `failure` is read by `reason_in`, since the library would refuse one that was cut inside an
+// emoji.
+data Upload is Json { counts: Counts?, failure: json.RawJson? }
 
 fn upload(caller: SignedIn<Text>, edit tx: Tx, night: Date, sent: Upload) {
   // **What's saved is what was sent,** for that night and the key's own trap, and nothing earlier
@@ -49,7 +52,7 @@ fn upload(caller: SignedIn<Text>, edit tx: Tx, night: Date, sent: Upload) {
     fail error.bad_request("A night can't be in the future, or before 1900.")
   }
 
-  outcome = Outcome.of(sent.counts.map(counts => standardized(counts)), sent.failure)
+  outcome = Outcome.of(sent.counts.map(counts => standardized(counts)), reason_in(sent))
     else fail error.bad_request("Send either counts or a failure.")
   save(edit tx, controller, night, outcome)
 }
@@ -60,15 +63,26 @@ spec fn is_admitted(controller: Controller) -> Bool {
 
 spec fn is_what_was_sent(outcome: Outcome, sent: Upload) -> Bool {
   match outcome {
-    :counts(counts) =>
-      sent.failure is none and sent.counts is some(given) and outcomes.is_renaming(counts, given)
-    :failure(reason) => sent.counts is none and sent.failure is some(given) and given == reason
+    :counts(counts) => (reason_in(sent) returns none)
+      and sent.counts is some(given)
+      and outcomes.is_renaming(counts, given)
+    :failure(reason) =>
+      sent.counts is none and reason_in(sent) returns some(given) and given == reason
   }
 }
 
 // `today` is in UTC, and a trap's own date may be a day ahead of that.
 fn is_possible_night(night: Date, today: Date) -> Bool {
   night.year >= 1900 and time.days_between(today, night) <= 1
+}
+
+// Postgres can't store a NUL, so that becomes U+FFFD, as half of a surrogate pair does.
+fn reason_in(sent: Upload) -> Text? {
+  reason = (try sent.failure).decode<Reason?>() catch e {
+    fail error.with_field(error.bad_request(e.reason_as_sentence()), "failure")
+  }
+
+  (try reason).replace("\u{0}", "\u{fffd}")
 }
 
 fn standardized(counts: Counts) -> Counts {

@@ -17,7 +17,8 @@ pub fn add_routes(edit router: http.Router<Text>) {
 
 pub type Name = Text
   where 1 <= it.char_count() <= 100 and not it.is_blank(),
-    "must be 1 to 100 characters, and not blank"
+    "must be 1 to 100 characters, and not blank",
+    not it.contains("\u{0}"), "can't have a NUL character"
 
 pub data Site is Json, Row { id: Id<Sites>, name: Text }
 
