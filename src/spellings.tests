@@ -1,0 +1,56 @@
+// Which spellings of a name are one species, in uploads and in corrections.
+import json
+import keys { FakeKeys }
+import server/scenarios { TestClient }
+import ./helpers { correction_of, sheet_at, try_correct, upload, with_trap }
+
+with scenarios
+with Keys, KeyChecks = FakeKeys.with_keys([("DATABASE_URL", "".bytes)])
+
+fn with_counts(counts: Str) -> Text { "\{\"counts\": {counts}}" }
+
+// Returns the individuals, the excluded moths, the species and the estimate.
+fn totals(member: TestClient, site: Str) -> Text {
+  found = member.get("{site}/richness")
+  ["individuals", "excluded", "observed_species", "chao1.estimate"]
+    .map(field => found.json_at(field))
+    .join(" ")
+}
+
+fn upload_two_nights(trap: TestClient) {
+  upload(trap, "2026-06-01", with_counts(`{"Arctia caja": 40, "\ufeffNoctua pronuba": 1}`))
+  upload(
+    trap,
+    "2026-06-02",
+    with_counts(`{"Noctua pro\u00adnuba": 1, "Arctia \u200b caja\ufe0f\u0000": 2}`),
+  )
+}
+
+test "invisible characters are dropped from the names in an upload or a correction" {
+  with_trap((root, site, trap) => {
+    upload_two_nights(trap)
+    expect sheet_at(root, "{site}/species.csv")[1..] == [
+      "Wytham|arctia caja|42|2|2026-06-01|2026-06-02",
+      "Wytham|noctua pronuba|2|2|2026-06-01|2026-06-02",
+    ]
+    expect totals(root, site) == "44 0 2 2.00"
+
+    expect try_correct(root, "Noctua pro\u{0}nuba", "\u{200b}Arctia caja").body
+      == `{"id":1,"name":"noctua pronuba","counts_as":"arctia caja"}`
+  })
+}
+
+test "a name's 200 bytes are those sent, and the error for a longer one quotes its start" {
+  with_trap((root, _, trap) => {
+    (longest, too_long) = ("x".repeat(197) + "\u{feff}", "x".repeat(198) + "\u{feff}")
+    upload(trap, "2026-06-03", with_counts(json.object().put(longest, 1).finish()))
+    refusals = [
+      trap.put("/nights/2026-06-03", with_counts(json.object().put(too_long, 1).finish())),
+      root.post("/corrections", correction_of(too_long, "y")),
+      root.post("/corrections", correction_of("y", too_long)),
+    ]
+    for refusal in refusals {
+      expect refusal.status() == 400 and refusal.text_at("error").contains("xxxxxxxxxx")
+    }
+  })
+}
