@@ -9,6 +9,56 @@ test "case, spacing and the way that an accent was typed don't make a new specie
   expect standard_name("Hu\u{308}bner") == standard_name("H\u{fc}bner")
 }
 
+test "no character gets a name refused, and one that can't be seen makes no new species" {
+  set_time_limit(120s)
+  for code in 0..=0x10ffff {
+    c = Char.of(u32(code)) else continue
+    name = standard_name("a{c}b")
+    if c.is_space() {
+      expect (code, name) == (code, some("a b"))
+    } else if c.is_unsafe_to_print() or unicode.is_default_ignorable(c) {
+      expect (code, name) == (code, some("ab"))
+    } else {
+      expect name is some(kept) and kept != "ab" and kept != "a b"
+    }
+  }
+}
+
+table Stray       | text: Str {
+  byte_order_mark | "\u{feff}"
+  soft_hyphen     | "\u{ad}"
+  grapheme_joiner | "\u{34f}"
+  right_to_left   | "\u{202e}"
+  tag             | "\u{e0041}"
+  nul             | "\u{0}"
+  delete          | "\u{7f}"
+}
+
+// The ways to write each part of one name.
+const ways: List<List<Text>> = [
+  ["", " ", "\n"],
+  ["hu", "HU"],
+  ["\u{308}"],
+  ["bner", "Bner"],
+  [" ", "\t", "\u{85}", "\u{a0}"],
+  ["", " ", "\u{2028}"],
+  ["moth", "Moth"],
+  ["", "\r\n"],
+]
+
+type Strays = List<Stray> where it.size <= 3
+type Choice { way: u8, strays: Strays }
+
+test "a name is one species however its parts are written" (choices: [Choice; 8]) {
+  var name = ""
+  for at, choice in choices {
+    name.add(ways[at][Int(choice.way) % ways[at].size])
+    for stray in choice.strays { name.add(stray.text) }
+  }
+
+  expect standard_name(name) == "h\u{fc}bner moth"
+}
+
 test "a name that's blank, too long or partly invisible is refused" {
   name = each("", " \u{a0}", "x".repeat(201), "a\u{0}b", "a\u{200b}b", "\u{feff}a", "a\u{ad}b")
   expect with_standard_names(Map.of_pairs([(name, 1)])) fails :bad_name
