@@ -32,8 +32,8 @@ None.
 - A failure report replaces a night's counts, and counts replace a failure. The upload that arrives last is kept, and there's no other way to delete a report.
 - An upload with both counts and a failure, or neither, is refused.
 - A night has to be from 1900 until tomorrow in UTC.
-- Species' names are matched and stored in lower case with single spaces. They aren't checked against a taxonomy, so a synonym or a misspelling is another species until it's corrected.
-- An upload is refused whole if it lists a name twice, or if a name is blank or has an invisible character. Two names that count as one species may both be listed.
+- Species' names are matched and stored in lower case with single spaces. Any of Unicode's white space is a space, and other control characters and those that Unicode calls default ignorable are dropped. Names aren't checked against a taxonomy, so a synonym or a misspelling is another species until it's corrected.
+- An upload is refused whole if it lists a name twice, or if a name is too long or is left blank. The error for a long name quotes its first 100 bytes. Two names that count as one species may both be listed.
 - A correction's names are matched, stored and refused as an upload's are. So the 200 bytes are those sent, and the rare name that grows past that in lower case has to be corrected in the spelling that was uploaded.
 - A correction with a null in it is in neither form, and is refused.
 - A correction that could be refused for several reasons is given the first of these: its name has one, it would make a loop, there are 10,000.

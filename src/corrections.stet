@@ -68,8 +68,7 @@ fn add_correction(ecologist: Ecologist, edit tx: Tx, new: NewCorrection) -> Crea
 }
 
 fn standardized(name: Str) -> Text {
-  outcomes.standard_name(name)
-    else fail error.bad_request("A species' name is blank, too long or has an invisible character.")
+  outcomes.standard_name(name) else fail outcomes.refusal_of(name)
 }
 
 // Whether `wanted` is `start`, or is further along its chain of corrections.

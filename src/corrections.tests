@@ -72,7 +72,7 @@ test "a correction is in one of two forms, with names that an upload could have"
       expect (body, root.post("/corrections", body).status()) == (body, 400)
     }
 
-    for name in ["", " ", "x".repeat(201), "a\u{0}b", "a\u{200b}b"] {
+    for name in ["", " ", "x".repeat(201), "\u{0}", " \u{200b}"] {
       for body in [correction_of(name, "y"), correction_of("y", name), correction_of(name, none)] {
         expect (body, root.post("/corrections", body).status()) == (body, 400)
       }

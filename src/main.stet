@@ -3,6 +3,8 @@
 // hold, and README.md says what checks each of them.
 
 import cores
+import error
+import json
 import settings
 import system
 import server/account
@@ -62,6 +64,13 @@ fn add_routes(edit router: http.Router<Text>) {
   router.health("/healthz", () => true)
 }
 
+// An error's own message is logged, so one that quotes a species' name has a sentence for the
+// caller.
+fn error_reply(request: http.Request, e: error.Error) -> http.Response {
+  (sentence, [("species", name)]) = e.sentence() else return http.json_errors(request, e)
+  http.json(e.status, json.object().put("error", sentence.replace(`{species}`, name)).finish())
+}
+
 pub fn main() {
   system.private_file_modes()
   account.reserve_hash_memory()
@@ -87,7 +96,7 @@ pub fn main() {
       settings.Given = settings.give(results.Turns(connections)) {
     members.add_admin_from_env("ADMIN_NAME", "ADMIN_PASSWORD", access.accounts, Int(Role.owner))
     cores.each(config.core_count(port), _ => {
-      http.serve(host, port, http_config, access.sign_in, http.json_errors, add_routes)
+      http.serve(host, port, http_config, access.sign_in, error_reply, add_routes)
     })
   }
 }

@@ -1,4 +1,5 @@
 // What a trap reports for one night.
+import error
 import unicode
 
 pub type Count = Int where 0 <= it <= 1_000_000_000
@@ -28,7 +29,7 @@ pub fn Outcome.of(take counts: Counts?, take failure: Text?) -> Outcome? {
 pub const max_species = 5_000
 const max_name_bytes = 200
 
-pub type BadCounts = too_many_species | bad_name | repeated
+pub type BadCounts = too_many_species | bad_name(Text) | repeated
 
 // Returns the counts under their standard names. Two spellings of one species would otherwise be
 // two rare species, which is just what raises the estimate.
@@ -40,7 +41,7 @@ pub fn with_standard_names(sent: Counts) -> Counts {
 
   var counts = Counts()
   for name, count in sent {
-    species = standard_name(name) else fail BadCounts.bad_name
+    species = standard_name(name) else fail BadCounts.bad_name(name)
     if counts.has(species) { fail BadCounts.repeated }
     counts[species] = count
   }
@@ -55,8 +56,8 @@ pub spec fn is_renaming(counts: Counts, sent: Counts) -> Bool {
   }
 }
 
-// Returns the name in lower case, with one space between its words. Returns none if it's too long
-// or blank, or has a character that can't be seen.
+// Returns the name in lower case, with one space between its words and without the characters that
+// can't be seen. Returns none if it's too long, or that leaves it blank.
 pub fn standard_name(name: Str) -> Text? {
   if name.size > max_name_bytes { return none }
 
@@ -64,13 +65,21 @@ pub fn standard_name(name: Str) -> Text? {
   for c in name.chars {
     if c.is_space() {
       spaced.push(' ')
-    } else if c.is_unsafe_to_print() or unicode.is_default_ignorable(c) {
-      return none
-    } else {
+    } else if not c.is_unsafe_to_print() and not unicode.is_default_ignorable(c) {
       spaced.push_char(c)
     }
   }
 
   if spaced.is_blank() { return none }
   unicode.name_key(spaced.words().list().join(" "))
+}
+
+// Says why `name` has no standard name.
+pub fn refusal_of(name: Str) -> error.Error {
+  if name.size <= max_name_bytes { return error.bad_request("A species' name is blank.") }
+  error.with_sentence(
+    error.bad_request("A species' name is too long."),
+    `The species' name that starts "{species}" is over 200 bytes.`,
+    [("species", name.first_bytes(100))],
+  )
 }

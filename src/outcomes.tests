@@ -59,9 +59,9 @@ test "a name is one species however its parts are written" (choices: [Choice; 8]
   expect standard_name(name) == "h\u{fc}bner moth"
 }
 
-test "a name that's blank, too long or partly invisible is refused" {
-  name = each("", " \u{a0}", "x".repeat(201), "a\u{0}b", "a\u{200b}b", "\u{feff}a", "a\u{ad}b")
-  expect with_standard_names(Map.of_pairs([(name, 1)])) fails :bad_name
+test "a name that's too long, or has nothing that can be seen, is refused" {
+  name = each("", " \u{a0}", "x".repeat(201), "x".repeat(198) + "\u{feff}", "\u{0}", "\u{feff} ")
+  expect with_standard_names(Map.of_pairs([(name, 1)])) fails :bad_name(_)
 }
 
 test "a species can't be listed under two spellings" {

@@ -89,8 +89,7 @@ fn standardized(counts: Counts) -> Counts {
   outcomes.with_standard_names(counts) catch e {
     fail match e {
       :too_many_species => error.bad_request("A report has at most {outcomes.max_species} species.")
-      :bad_name =>
-        error.bad_request("A species' name is blank, too long or has an invisible character.")
+      :bad_name(name) => outcomes.refusal_of(name)
       :repeated => error.bad_request("A species is listed twice.")
     }
   }
