@@ -54,3 +54,33 @@ test "a name's 200 bytes are those sent, and the error for a longer one quotes i
     }
   })
 }
+
+test "the counts of one species' spellings are added together, up to a billion" {
+  with_trap((root, site, trap) => {
+    upload_two_nights(trap)
+    spellings = `{"Noctua pronuba": 2, "noctua\tpronuba": 1, "\u200bNoctua pronuba": 0, "Biston betularia": 1}`
+    too_many = `{"arctia caja": 1000000000, "ARCTIA CAJA": 1}`
+    uploads: List<(Text, Int)> = [
+      (spellings, 204),
+      (spellings, 204),
+      (too_many, 400),
+      (`{"Arctia caja": 1, "\ufeff ": 1}`, 400),
+      (json.object().put("x".repeat(198) + "\u{feff}", 1).finish(), 400),
+      (`{"Arctia caja": 1, "Arctia caja": 1}`, 400),
+    ]
+    for (counts, status) in uploads {
+      reply = trap.put("/nights/2026-06-03", with_counts(counts))
+      expect (counts, reply.status()) == (counts, status)
+      if counts == too_many { expect reply.text_at("error").contains("arctia caja") }
+
+      expect root.get("{site}/reports").json_at("items.2.counts")
+        == `{"noctua pronuba":3,"biston betularia":1}`
+      expect sheet_at(root, "{site}/nights.csv")[3] == "Wytham|2026-06-03|1|4|2|4.00|0"
+      expect totals(root, site) == "48 0 3 3.00"
+    }
+
+    upload(trap, "2026-06-04", with_counts(`{"arctia caja": 999999999, "ARCTIA CAJA": 1}`))
+    expect sheet_at(root, "{site}/nights.csv")[4]
+      == "Wytham|2026-06-04|1|1000000000|1|1000000000.00|0"
+  })
+}
