@@ -34,8 +34,17 @@ pub type BadCounts = too_many_species | bad_name(Text) | repeated
 // Returns the counts under their standard names. Two spellings of one species would otherwise be
 // two rare species, which is just what raises the estimate.
 pub fn with_standard_names(sent: Counts) -> Counts {
-  // **No count is lost, changed or merged with another.**
+  // **Each moth is counted once, under its name's standard form.**
   claim if succeeds { is_renaming(result, sent) }
+
+  // **A night is only lost to one of the limits.**
+  claim if fails {
+    sent.size > 5_000
+      or (any name, _ in sent { standard_name(name) is none })
+      or (any name, _ in sent {
+        standard_name(name) is some(species) and sent_as(species, sent.entry_list()) > 1_000_000_000
+      })
+  }
 
   if sent.size > max_species { fail BadCounts.too_many_species }
 
@@ -49,11 +58,20 @@ pub fn with_standard_names(sent: Counts) -> Counts {
   counts
 }
 
-// Whether `counts` has each of the counts that were sent under its standard name, and no others.
+// Whether `counts` has each of the moths that were sent under its standard name, and no others.
 pub spec fn is_renaming(counts: Counts, sent: Counts) -> Bool {
-  counts.size == sent.size and counts.values() == sent.values() and every name, count in sent {
-    standard_name(name) is some(species) and counts.get(species) == some(count)
-  }
+  counts.values().sum() == sent.values().sum()
+    and (every name, _ in sent { standard_name(name) is some(species) and counts.has(species) })
+    and (every species, _ in counts {
+      any name, _ in sent { standard_name(name) == some(species) }
+    })
+    and every species: Text {
+      (counts.get(species) else 0) == sent_as(species, sent.entry_list())
+    }
+}
+
+spec fn sent_as(species: Text, entries: [MapEntry<Text, Count>]) -> Int {
+  entries.sum(entry => if standard_name(entry.key) == some(species) { entry.value } else { 0 })
 }
 
 // Returns the name in lower case, with one space between its words and without the characters that
