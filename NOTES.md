@@ -13,7 +13,7 @@ None.
 7. Requests for results never take all of the database's connections, so uploads go on however many there are.
 8. Only a later owner can remove an owner, so the newest one always remains.
 9. A route that takes query parameters never answers as if one that it doesn't know weren't there.
-10. Each moth reported in a range is counted exactly once, either under one species or as excluded.
+10. Each moth in an accepted upload is counted exactly once in a range that has its night, either under one species or as excluded.
 11. The species list has `observed_species` items, and their moths add up to `individuals`.
 12. Once adding or removing a correction has been answered, nobody is shown results from before it, for any site.
 13. A name has at most one correction, none leads a name back to itself, and there are at most 10,000.
@@ -33,12 +33,13 @@ None.
 - An upload with both counts and a failure, or neither, is refused.
 - A night has to be from 1900 until tomorrow in UTC.
 - Species' names are matched and stored in lower case with single spaces. Any of Unicode's white space is a space, and other control characters and those that Unicode calls default ignorable are dropped. Names aren't checked against a taxonomy, so a synonym or a misspelling is another species until it's corrected.
-- An upload is refused whole if it lists a name twice, or if a name is too long or is left blank. The error for a long name quotes its first 100 bytes. Two names that count as one species may both be listed.
+- The counts of an upload's names that match are added together, and stored as one. Those that a correction joins are kept apart.
+- An upload is refused whole if it repeats a JSON key exactly, if a name is too long or is left blank, or if the counts of names that match add up to over a billion. The error quotes a long name's first 100 bytes, or names the species that has too many.
 - A correction's names are matched, stored and refused as an upload's are. So the 200 bytes are those sent, and the rare name that grows past that in lower case has to be corrected in the spelling that was uploaded.
 - A correction with a null in it is in neither form, and is refused.
 - A correction that could be refused for several reasons is given the first of these: its name has one, it would make a loop, there are 10,000.
 - A species with a count of 0 is stored, but wasn't observed.
-- A report can have 5,000 species, with names of 200 bytes as they're sent, and a billion moths of each.
+- An upload can have 5,000 names of 200 bytes, both counted as they're sent, and a billion moths of each species.
 - A failure's reason is any text of 1 to 1,000 characters. A NUL, or half of a surrogate pair, counts as one and is listed as U+FFFD. The body still has to be JSON in UTF-8, so a control character has to be escaped.
 - A trap whose whole catch is excluded still worked that night.
 - If no moth was caught in the range, or all were excluded, there's no estimate: `chao1` is null, and its cells in the spreadsheet are empty.

@@ -261,7 +261,7 @@ test "an upload that's unclear is refused, and leaves the last one alone" {
       `{"counts": {"a": null}}`,
       `{"counts": {"a": 1000000001}}`,
       `{"counts": {"a": 1, "a": 2}}`,
-      `{"counts": {"a": 1, "A": 2}}`,
+      `{"counts": {"a": 1, "A": 1000000000}}`,
       `{"counts": {" ": 1}}`,
       `{"counts": {"a": 1}, "trap_id": 2}`,
     ]

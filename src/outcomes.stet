@@ -29,10 +29,10 @@ pub fn Outcome.of(take counts: Counts?, take failure: Text?) -> Outcome? {
 pub const max_species = 5_000
 const max_name_bytes = 200
 
-pub type BadCounts = too_many_species | bad_name(Text) | repeated
+pub type BadCounts = too_many_species | bad_name(Text) | too_many_moths(Text)
 
-// Returns the counts under their standard names. Two spellings of one species would otherwise be
-// two rare species, which is just what raises the estimate.
+// Returns the counts added up under their standard names. Two spellings of one species would
+// otherwise be two rare species, which is just what raises the estimate.
 pub fn with_standard_names(sent: Counts) -> Counts {
   // **Each moth is counted once, under its name's standard form.**
   claim if succeeds { is_renaming(result, sent) }
@@ -49,10 +49,18 @@ pub fn with_standard_names(sent: Counts) -> Counts {
   if sent.size > max_species { fail BadCounts.too_many_species }
 
   var counts = Counts()
+  spec var done: [MapEntry<Text, Count>] = []
   for name, count in sent {
+    invariant identical(done + _rest.entry_list(), sent.entry_list())
+    invariant every species: Text { (counts.get(species) else 0) == sent_as(species, done) }
+    invariant every species, _ in counts {
+      any name, _ in sent { standard_name(name) == some(species) }
+    }
+
+    spec done = done + [MapEntry { key: name, value: count }]
     species = standard_name(name) else fail BadCounts.bad_name(name)
-    if counts.has(species) { fail BadCounts.repeated }
-    counts[species] = count
+    total = (counts.get(species) else 0) + count
+    counts[species] = Count.of(total) else fail BadCounts.too_many_moths(species)
   }
 
   counts

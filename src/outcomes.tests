@@ -64,15 +64,17 @@ test "a name that's too long, or has nothing that can be seen, is refused" {
   expect with_standard_names(Map.of_pairs([(name, 1)])) fails :bad_name(_)
 }
 
-test "a species can't be listed under two spellings" {
-  sent: Counts = Map.of_pairs([("Noctua pronuba", 1), ("noctua pronuba", 2)])
-  expect with_standard_names(sent) fails :repeated
+test "a species' spellings can add up to a billion moths" {
+  var sent: Counts = Map.of_pairs([("Arctia caja", 999_999_998), ("b", 0), ("arctia caja", 2)])
+  expect with_standard_names(sent) == Map.of_pairs([("arctia caja", 1_000_000_000), ("b", 0)])
+  sent["ARCTIA CAJA"] = 1
+  expect with_standard_names(sent) fails :too_many_moths("arctia caja")
 }
 
-test "a report can have up to 5,000 species" {
+test "a report can have up to 5,000 names, however few species they are" {
   var sent = Counts()
   for n in 0..5_000 { sent["species {n}"] = 1 }
   expect with_standard_names(sent) == sent
-  sent["one more"] = 1
+  sent[each("one more", "Species 0")] = 1
   expect with_standard_names(sent) fails :too_many_species
 }

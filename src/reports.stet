@@ -90,7 +90,11 @@ fn standardized(counts: Counts) -> Counts {
     fail match e {
       :too_many_species => error.bad_request("A report has at most {outcomes.max_species} species.")
       :bad_name(name) => outcomes.refusal_of(name)
-      :repeated => error.bad_request("A species is listed twice.")
+      :too_many_moths(species) => error.with_sentence(
+        error.bad_request("A species has too many moths."),
+        `The counts of "{species}" add up to over a billion.`,
+        [("species", species)],
+      )
     }
   }
 }
