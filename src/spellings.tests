@@ -1,8 +1,15 @@
 // Which spellings of a name are one species, in uploads and in corrections.
 import json
 import keys { FakeKeys }
-import server/scenarios { TestClient }
-import ./helpers { correction_of, sheet_at, try_correct, upload, with_trap }
+import server/db { Schema }
+import server/scenarios { TestClient, anonymous, becomes_true, kill, start }
+import server/test_db
+import ./database
+import ./helpers {
+  admin_settings, behind_the_servers_back, correction_of, log_in, sheet_at, try_correct, upload,
+  with_trap,
+}
+import ./main
 
 with scenarios
 with Keys, KeyChecks = FakeKeys.with_keys([("DATABASE_URL", "".bytes)])
@@ -82,5 +89,103 @@ test "the counts of one species' spellings are added together, up to a billion" 
     upload(trap, "2026-06-04", with_counts(`{"arctia caja": 999999999, "ARCTIA CAJA": 1}`))
     expect sheet_at(root, "{site}/nights.csv")[4]
       == "Wytham|2026-06-04|1|1000000000|1|1000000000.00|0"
+  })
+}
+
+test "apostrophes and hyphens that look alike are one species, in uploads and corrections" {
+  with_trap((root, site, trap) => {
+    upload(trap, "2026-10-01", with_counts(`{"Blair's Shoulder-knot": 1}`))
+    upload(trap, "2026-10-02", with_counts(`{"Blair\u2019s Shoulder-knot": 1}`))
+    upload(trap, "2026-10-03", with_counts(`{"Blair's Shoulder\u2011knot": 1}`))
+    expect totals(root, site) == "3 0 1 1.00"
+    expect sheet_at(root, "{site}/species.csv")[1..]
+      == ["Wytham|blair's shoulder-knot|3|3|2026-10-01|2026-10-03"]
+
+    added = try_correct(root, "\u{feff}Blair\u{2bc}s Shoulder\u{2013}knot", "Lithophane leautieri")
+    expect added.status() == 201 and added.text_at("name") == "blair's shoulder-knot"
+    expect sheet_at(root, "{site}/species.csv")[1..]
+      == ["Wytham|lithophane leautieri|3|3|2026-10-01|2026-10-03"]
+
+    refusal = try_correct(root, "Vine\u{2019}s Rustic", "Vine's Rustic")
+    expect refusal.status() == 409 and refusal.text_at("code") == "loop"
+  })
+}
+
+// ## What was stored before punctuation was matched
+
+const moor = "/sites/1"
+
+fn start_and_wait() {
+  start([])
+  expect becomes_true(1m, () => anonymous().get("/healthz").end is :status(200))
+}
+
+// Starts the server on a database from then, which has Moor's counts from 2026-08-01 onward.
+fn after_upgrade(nights: [Text], corrections: [(Text, Text?)], scene: fn(TestClient)) {
+  test_db.run(
+    main.main,
+    database.Migrations.steps[..11],
+    autostart: false,
+    settings: admin_settings,
+    () => {
+      behind_the_servers_back(db.unchecked("insert into site (name) values ('Moor')"))
+      behind_the_servers_back(db.unchecked("insert into trap (site_id, name) values (1, 'North')"))
+      for at, counts in nights {
+        behind_the_servers_back(db.unchecked("""
+          insert into report (site_id, night, trap_id, counts, received_at)
+          values (1, date '2026-08-01' + {at}::int, 1, {counts}::text::jsonb, now())
+          """))
+      }
+
+      for (name, counts_as) in corrections {
+        behind_the_servers_back(
+          db.unchecked("insert into correction (name, counts_as) values ({name}, {counts_as})")
+        )
+      }
+
+      start_and_wait()
+      scene(log_in("root"))
+    },
+  )
+}
+
+test "old nights and corrections are matched too, and those that now clash are removed" {
+  nights: List<Text> = [
+    `{"vine's rustic": 1, "vine\u2019s rustic": 1, "blair\u2019s mocha": 1}`,
+    `{"blair's mocha": 2, "xestia c\u2011nigrum": 1, "xestia c-nigrum": 1}`,
+  ]
+  corrections: List<(Text, Text?)> = [
+    ("vine\u{2019}s rustic", "vine's rustic"),
+    ("vine's rustic", "hoplodrina ambigua"),
+    ("blair\u{2019}s mocha", "cyclophora puppillaria"),
+    ("blair's mocha", none),
+  ]
+  after_upgrade(nights, corrections, root => {
+    for _ in 0..2 {
+      listed = root.get("/corrections")
+      expect listed.int_at("items.size") == 2
+      expect listed.json_at("items.0")
+        == `{"id":2,"name":"vine's rustic","counts_as":"hoplodrina ambigua"}`
+      expect listed.json_at("items.1")
+        == `{"id":3,"name":"blair's mocha","counts_as":"cyclophora puppillaria"}`
+      expect totals(root, moor) == "7 0 3 3.00"
+      expect sheet_at(root, "{moor}/species.csv")[1..] == [
+        "Moor|cyclophora puppillaria|3|2|2026-08-01|2026-08-02",
+        "Moor|hoplodrina ambigua|2|1|2026-08-01|2026-08-01",
+        "Moor|xestia c-nigrum|2|1|2026-08-02|2026-08-02",
+      ]
+      kill()
+      start_and_wait()
+    }
+
+    expect root.delete("/corrections/2").status() == 204
+    expect sheet_at(root, "{moor}/species.csv")[2] == "Moor|vine's rustic|2|1|2026-08-01|2026-08-01"
+  })
+}
+
+test "an old night keeps all of its moths, even if its spellings add up to over a billion" {
+  after_upgrade([`{"a-b": 1000000000, "a\u2010b": 1000000000, "a\u2212b": 1}`], [], root => {
+    expect totals(root, moor) == "2000000001 0 1 1.00"
+    expect root.get("{moor}/reports").status() == 200
   })
 }
