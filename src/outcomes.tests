@@ -24,6 +24,21 @@ test "no character gets a name refused, and one that can't be seen makes no new 
   }
 }
 
+const apostrophes = [0x27, 0x2bc, 0x2018, 0x2019]
+const hyphens = [0x2d, 0x2010, 0x2011, 0x2012, 0x2013, 0x2014, 0x2212]
+
+test "the apostrophes and hyphens that look alike are matched, and no other character is" {
+  set_time_limit(120s)
+  for code in 0..=0x10ffff {
+    c = Char.of(u32(code)) else continue
+    name = standard_name("a{c}b") else continue
+    expect (code, name == "a'b", name == "a-b") == (code, apostrophes.has(code), hyphens.has(code))
+  }
+
+  // This letter has U+02BC in its lower case.
+  expect standard_name("\u{149}") == "'n" and standard_name("\u{2bc}N") == "'n"
+}
+
 table Stray       | text: Str {
   byte_order_mark | "\u{feff}"
   soft_hyphen     | "\u{ad}"

@@ -6,8 +6,8 @@ import server/scenarios { TestClient, anonymous, becomes_true, kill, start }
 import server/test_db
 import ./database
 import ./helpers {
-  admin_settings, behind_the_servers_back, correction_of, log_in, sheet_at, try_correct, upload,
-  with_trap,
+  admin_settings, ask_for_key, password_of, with_key, behind_the_servers_back, correction_of,
+  log_in, sheet_at, try_correct, upload, with_trap,
 }
 import ./main
 
@@ -187,5 +187,67 @@ test "an old night keeps all of its moths, even if its spellings add up to over 
   after_upgrade([`{"a-b": 1000000000, "a\u2010b": 1000000000, "a\u2212b": 1}`], [], root => {
     expect totals(root, moor) == "2000000001 0 1 1.00"
     expect root.get("{moor}/reports").status() == 200
+  })
+}
+
+// There are few species, so that their corrections clash.
+type Letter = a | b | c | d
+
+table Marks   | text: Str {
+  plain       | "'-"
+  hyphen      | "\u{2018}\u{2010}"
+  no_break    | "\u{2019}\u{2011}"
+  figure_dash | "\u{2bc}\u{2012}"
+  en_dash     | "'\u{2013}"
+  em_dash     | "'\u{2014}"
+  minus       | "'\u{2212}"
+}
+
+type OldName { letter: Letter, marks: Marks }
+
+fn OldName.stored(self) -> Text { "{@letter.name}{@marks.text}" }
+fn OldName.plain(self) -> Text { "{@letter.name}'-" }
+
+type OldCorrections = Map<OldName, OldName?> where it.size <= 12
+
+// Returns each correction's id, name and target.
+fn corrections_of(member: TestClient) -> List<(Int, Text, Text)> {
+  listed = member.get("/corrections")
+  List.filled_by(Size(listed.int_at("items.size")), at => {
+    (
+      listed.int_at("items.{at}.id"),
+      listed.text_at("items.{at}.name"),
+      listed.json_at("items.{at}.counts_as"),
+    )
+  })
+}
+
+test "old data is just as it would be if it were sent now, in the plain spelling" (
+  caught: Map<OldName, u8>,
+  links: OldCorrections,
+) {
+  set_time_limit(120s)
+  night = json.encode(Map.of_pairs(caught.map((name, count) => (name.stored(), count))))
+  stored = links.map((name, counts_as) => (name.stored(), counts_as?.stored()))
+  after_upgrade([night], stored, root => {
+    upgraded = corrections_of(root)
+    results = ["species.csv", "nights.csv"].map(sheet => sheet_at(root, "{moor}/{sheet}"))
+
+    for (id, _, _) in upgraded { expect root.delete("/corrections/{id}").status() == 204 }
+    var accepted = List<(Int, Text, Text)>()
+    for at, link in links.entry_list() {
+      reply = try_correct(root, link.key.plain(), link.value?.plain())
+      if reply.status() != 409 {
+        accepted.push((at + 1, reply.text_at("name"), reply.json_at("counts_as")))
+      }
+    }
+
+    expect upgraded == accepted
+
+    var counts = Map<Text, Int>()
+    for name, count in caught { counts.get_or_insert(name.plain(), 0) += count }
+    trap = with_key(ask_for_key(root, "/traps/1", password_of("root")))
+    upload(trap, "2026-08-01", with_counts(json.encode(counts)))
+    expect results == ["species.csv", "nights.csv"].map(sheet => sheet_at(root, "{moor}/{sheet}"))
   })
 }
