@@ -21,6 +21,7 @@ None.
 15. The `individuals` in nights.csv add up to those of the richness for the same range, and so do its `excluded`.
 16. A night's row in nights.csv is the same in every range that includes it.
 17. No failure report is refused for which characters its reason has.
+18. Names that differ only in case, spacing, invisible characters or the apostrophes and hyphens that README.md lists are one species, whenever they were uploaded.
 
 ## Other rules
 - One database is one project, and each member sees all of its sites.

@@ -1,4 +1,5 @@
 // Follows the project's corrections to the species that each name counts as.
+import ./outcomes
 
 // What each corrected name counts as, or none if it's excluded.
 pub type Links = Map<Text, Text?>
@@ -12,15 +13,15 @@ pub fn Chains.new(links: Links) -> Chains {
   // target counts as, or as nothing if it's excluded.
   claim every name: Text {
     match links.get(name) {
-      none => result.species_of(name) == name
-      some(none) => result.species_of(name) is none
-      some(some(next)) => result.species_of(name) == result.species_of(next)
+      none => result.end_of(name) == name
+      some(none) => result.end_of(name) is none
+      some(some(next)) => result.end_of(name) == result.end_of(next)
     }
   }
 
   // **No moth is left under a name that has been corrected.**
   claim every name: Text {
-    if result.species_of(name) is some(species) { not links.has(species) }
+    if result.end_of(name) is some(species) { not links.has(species) }
   }
 
   var chains = Chains {}
@@ -36,7 +37,7 @@ pub fn Chains.new(links: Links) -> Chains {
       if waiting.size >= 2 * links.size { panic("no correction leads a name back to itself") }
       waiting.push(next)
     } else {
-      end: Text? = if counts_as is some(next) { chains.species_of(next) } else { none }
+      end: Text? = if counts_as is some(next) { chains.end_of(next) } else { none }
       chains.ends[name] = end
       _ = waiting.pop()
     }
@@ -45,8 +46,18 @@ pub fn Chains.new(links: Links) -> Chains {
   chains
 }
 
-// Returns none if the name's moths are excluded.
-pub fn Chains.species_of(self, name: Str) -> Str? {
+// Takes a name from a stored report, and returns none if its moths are excluded. An old report may
+// have one name with several kinds of punctuation, but a correction only has the plain kind.
+pub fn Chains.species_of(self, name: Str) -> Text? {
+  // **It counts as its plain spelling does.**
+  claim result == @end_of(outcomes.with_plain_punctuation(name))
+
+  plain = outcomes.with_plain_punctuation(name)
+  if not @ends.has(plain) { return plain }  // This saves a copy.
+  @end_of(plain)
+}
+
+fn Chains.end_of(self, name: Str) -> Str? {
   end = @ends.get(name) else return name
   end
 }

@@ -77,5 +77,53 @@ pub Migrations is db.Schema {
       "create_correction",
       "create table correction (id bigserial primary key, name text not null unique, counts_as text)",
     ),
+
+    // Gives the corrections plain punctuation. It takes them oldest first, under their usual lock,
+    // and removes each that would then be its name's second or make a loop. The constraint stops an
+    // older build from adding one that nothing would match. Reports are left as they are, and their
+    // names are made plain as they're counted.
+    db.step(
+      "plain_correction_punctuation",
+      """
+        create function plain_punctuation(text) returns text language sql immutable
+        return regexp_replace(
+          regexp_replace($1, '\u{2018}|\u{2019}|\u{2bc}', '''', 'g'),
+          '\u{2010}|\u{2011}|\u{2012}|\u{2013}|\u{2014}|\u{2212}', '-', 'g');
+        do $$
+        declare
+          -- Corrected names are numbered from 1, and 0 is any other end. For each name whose
+          -- correction is kept, this has one further along its chain. Walking a chain halves it.
+          ahead int[];
+          link record;
+          chain_end int;
+        begin
+          perform pg_advisory_xact_lock(hashtext(current_schema() || '.correction'));
+          for link in
+            with plain as (
+              select id, plain_punctuation(name) as name, plain_punctuation(counts_as) as counts_as
+              from correction),
+            numbered as (select name, row_number() over () as number from plain group by name)
+            select id, own.number, coalesce(target.number, 0) as counts_as
+            from plain join numbered own using (name)
+            left join numbered target on target.name = plain.counts_as
+            order by id
+          loop
+            chain_end := link.counts_as;
+            while ahead[chain_end] is not null loop
+              ahead[chain_end] := coalesce(ahead[ahead[chain_end]], ahead[chain_end]);
+              chain_end := ahead[chain_end];
+            end loop;
+            if ahead[link.number] is not null or chain_end = link.number then
+              delete from correction where id = link.id;
+            else
+              ahead[link.number] := chain_end;
+            end if;
+          end loop;
+        end $$;
+        update correction set name = plain_punctuation(name), counts_as = plain_punctuation(counts_as);
+        alter table correction add constraint has_plain_punctuation
+        check (name = plain_punctuation(name) and counts_as = plain_punctuation(counts_as))
+        """,
+    ),
   ]
 }

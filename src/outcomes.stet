@@ -82,8 +82,8 @@ spec fn sent_as(species: Text, entries: [MapEntry<Text, Count>]) -> Int {
   entries.sum(entry => if standard_name(entry.key) == some(species) { entry.value } else { 0 })
 }
 
-// Returns the name in lower case, with one space between its words and without the characters that
-// can't be seen. Returns none if it's too long, or that leaves it blank.
+// Returns the name in lower case, with plain punctuation, one space between its words and none of
+// the characters that can't be seen. Returns none if it's too long, or that leaves it blank.
 pub fn standard_name(name: Str) -> Text? {
   if name.size > max_name_bytes { return none }
 
@@ -97,7 +97,26 @@ pub fn standard_name(name: Str) -> Text? {
   }
 
   if spaced.is_blank() { return none }
-  unicode.name_key(spaced.words().list().join(" "))
+  with_plain_punctuation(unicode.name_key(spaced.words().list().join(" ")))
+}
+
+// This is the last step of `standard_name`, and the only one that an old report's names haven't
+// had.
+pub fn with_plain_punctuation(name: Str) -> Text {
+  // Results pass every stored name through here. In UTF-8, each mark starts with one of these
+  // bytes.
+  if not name.bytes.has(0xe2) and not name.bytes.has(0xca) { return name }
+
+  var plain = ""
+  for c in name.chars {
+    match c {
+      '\u{2018}' | '\u{2019}' | '\u{2bc}' => plain.push('\'')
+      '\u{2010}'..='\u{2014}' | '\u{2212}' => plain.push('-')
+      else => plain.push_char(c)
+    }
+  }
+
+  plain
 }
 
 // Says why `name` has no standard name.

@@ -1,6 +1,7 @@
 // Which spellings of a name are one species, in uploads and in corrections.
 import json
 import keys { FakeKeys }
+import sql
 import server/db { Schema }
 import server/scenarios { TestClient, anonymous, becomes_true, kill, start }
 import server/test_db
@@ -113,6 +114,7 @@ test "apostrophes and hyphens that look alike are one species, in uploads and co
 
 // ## What was stored before punctuation was matched
 
+const old_steps: [db.Step] = database.Migrations.steps[..11]
 const moor = "/sites/1"
 
 fn start_and_wait() {
@@ -122,31 +124,25 @@ fn start_and_wait() {
 
 // Starts the server on a database from then, which has Moor's counts from 2026-08-01 onward.
 fn after_upgrade(nights: [Text], corrections: [(Text, Text?)], scene: fn(TestClient)) {
-  test_db.run(
-    main.main,
-    database.Migrations.steps[..11],
-    autostart: false,
-    settings: admin_settings,
-    () => {
-      behind_the_servers_back(db.unchecked("insert into site (name) values ('Moor')"))
-      behind_the_servers_back(db.unchecked("insert into trap (site_id, name) values (1, 'North')"))
-      for at, counts in nights {
-        behind_the_servers_back(db.unchecked("""
-          insert into report (site_id, night, trap_id, counts, received_at)
-          values (1, date '2026-08-01' + {at}::int, 1, {counts}::text::jsonb, now())
-          """))
-      }
+  test_db.run(main.main, old_steps, autostart: false, settings: admin_settings, () => {
+    behind_the_servers_back(db.unchecked("insert into site (name) values ('Moor')"))
+    behind_the_servers_back(db.unchecked("insert into trap (site_id, name) values (1, 'North')"))
+    for at, counts in nights {
+      behind_the_servers_back(db.unchecked("""
+        insert into report (site_id, night, trap_id, counts, received_at)
+        values (1, date '2026-08-01' + {at}::int, 1, {counts}::text::jsonb, now())
+        """))
+    }
 
-      for (name, counts_as) in corrections {
-        behind_the_servers_back(
-          db.unchecked("insert into correction (name, counts_as) values ({name}, {counts_as})")
-        )
-      }
+    for (name, counts_as) in corrections {
+      behind_the_servers_back(
+        db.unchecked("insert into correction (name, counts_as) values ({name}, {counts_as})")
+      )
+    }
 
-      start_and_wait()
-      scene(log_in("root"))
-    },
-  )
+    start_and_wait()
+    scene(log_in("root"))
+  })
 }
 
 test "old nights and corrections are matched too, and those that now clash are removed" {
@@ -249,5 +245,29 @@ test "old data is just as it would be if it were sent now, in the plain spelling
     trap = with_key(ask_for_key(root, "/traps/1", password_of("root")))
     upload(trap, "2026-08-01", with_counts(json.encode(counts)))
     expect results == ["species.csv", "nights.csv"].map(sheet => sheet_at(root, "{moor}/{sheet}"))
+  })
+}
+
+test "of 10,000 old corrections that become one loop, just the newest is removed" {
+  set_time_limit(120s)
+
+  // The chain is built from its far end, so each link leads through all of those before it.
+  old_chain: Sql = """
+    insert into correction (name, counts_as)
+    select '\u{2018}' || n, '\u{2019}' || (n + 1) % 10000 from generate_series(9999, 0, -1) n
+    """
+  test_db.run(main.main, old_steps, settings: admin_settings, inserts: [old_chain], () => {
+    root = log_in("root")
+    expect root.delete("/corrections/10000").status() == 404
+    expect try_correct(root, "'0", "'1").text_at("code") == "loop"
+  })
+}
+
+test "an older build that's still running can't add a correction that nothing would match" {
+  after_upgrade([], [], _ => {
+    (name, counts_as) = each(("a\u{2019}", "b"), ("a", "b\u{2011}"))
+    expect behind_the_servers_back(
+      db.unchecked("insert into correction (name, counts_as) values ({name}, {counts_as})")
+    ) fails _
   })
 }
