@@ -18,8 +18,8 @@ import ./survey { Catch, Survey }
 
 pub fn add_routes(edit router: http.Router<Text>) {
   // The body has room for as many species as a report may have, with the longest names, even if
-  // JSON's escapes make those three times as long.
-  router.with(http.Options { ..access.for_controllers, max_body: 4 << 20, cpu: 1s }, group => {
+  // JSON's escapes make those six times as long, as they do a name that's padded with NULs.
+  router.with(http.Options { ..access.for_controllers, max_body: 6 << 20, cpu: 1s }, group => {
     group.change("PUT /nights/:night", upload)
   })
 

@@ -245,6 +245,14 @@ def check_largest_reports(root):
     return site, reports
 
 
+def check_largest_upload(root):
+    """5,000 spellings of one name each have 199 control characters, which json.dumps writes as six."""
+    site, [key] = add_site(root, "Rothamsted", 1)
+    names = ["a" + f"{n:0199b}".translate({ord("0"): 0, ord("1"): 1}) for n in range(5_000)]
+    call(key, "PUT", f"/nights/{night(0)}", {"counts": dict.fromkeys(names, 200_000)})
+    check_results(root, site, {(night(0), 0): {"counts": {"a": 1_000_000_000}}})
+
+
 def check_longest_chain(root, site, reports):
     """All 10,000 corrections make one chain, through most of the names in the largest reports."""
     first, last = 1_000, 11_000
@@ -308,6 +316,7 @@ try:
     check_loops(root)
     check_every_character(root)
     site, reports = check_largest_reports(root)
+    check_largest_upload(root)
     check_longest_sheet(root)
     check_largest_page_of_traps(root)
     check_longest_chain(root, site, reports)
