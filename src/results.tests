@@ -27,14 +27,23 @@ type Sent { trap: Trap, day: Day, moths: Moths? }
 
 fn night_of(day: Int) -> Text { "2026-06-0{day}" }
 
+// The first is the one that results show.
+const endings: List<Text> = [
+  "'s x-y",
+  "\u{2019}S X-Y",
+  "\u{feff}'s\tx\u{2011}y",
+  "\u{2bc}s \u{200b} x\u{2212}y\u{0}",
+]
+
+fn Moth.spelled(self, way: Int) -> Text { "{@name}{endings[way % endings.size]}" }
+
+// Every species is listed, and its moths are spread over its spellings.
 fn Sent.body(self) -> Text {
   moths = @moths else return dead_bulb
-  var counts = json.object()
-  for kind in Moth.all {
-    counts = counts.put(kind.name, moths.count(moth => moth == kind))
-  }
+  var counts = Map.of(Moth.all, kind => (kind.spelled(0), 0))
+  for at, moth in moths { counts.increment(moth.spelled(@day + at / 2)) }
 
-  json.object().object("counts", counts).finish()
+  json.object().put("counts", counts).finish()
 }
 
 // A correction whose `counts_as` is none is an exclusion.
@@ -66,7 +75,7 @@ fn Model.follow(edit self, root: TestClient, traps: [TestClient], step: Step) {
       @latest.push(sent)
     }
     :correct(name, counts_as) => {
-      reply = try_correct(root, name.name, counts_as?.name)
+      reply = try_correct(root, name.spelled(@corrections.size), counts_as?.spelled(@latest.size))
       if @corrections.has(name) {
         expect reply.text_at("code") == "already_corrected"
       } else if counts_as is some(other) and @chain_of(other).has(name) {
@@ -115,7 +124,7 @@ fn expected_species(worked: [Sent]) -> List<Text> {
   Moth.all.filter_map(kind => {
     days = worked.filter(sent => moths_in([sent]).has(kind)).map(sent => Int(sent.day))
     (first, last) = (night_of(try days.min()), night_of(try days.max()))
-    "{kind.name}|{moths_in(worked).count(moth => moth == kind)}|{Set.of(days).size}|{first}|{last}"
+    "{kind.spelled(0)}|{moths_in(worked).count(moth => moth == kind)}|{Set.of(days).size}|{first}|{last}"
   })
 }
 
