@@ -35,7 +35,7 @@ None.
 - A night has to be from 1900 until tomorrow in UTC.
 - Species' names are matched and stored in lower case with single spaces. Any of Unicode's white space is a space, and other control characters and those that Unicode calls default ignorable are dropped. Names aren't checked against a taxonomy, so a synonym or a misspelling is another species until it's corrected.
 - The counts of an upload's names that match are added together, and stored as one. Those that a correction joins are kept apart.
-- An upload is refused whole if it repeats a JSON key exactly, if a name is too long or is left blank, or if the counts of names that match add up to over a billion. The error quotes a long name's first 100 bytes, or names the species that has too many.
+- An upload is refused whole if it repeats a JSON key exactly, if a name is too long or is left blank, or if the counts of names that match add up to over a billion. A name with half of a surrogate pair isn't text, and is refused too. The error quotes a long name's first 100 bytes, or names the species that has too many.
 - A correction's names are matched, stored and refused as an upload's are. So the 200 bytes are those sent, and the rare name that grows past that in lower case has to be corrected in the spelling that was uploaded.
 - A correction with a null in it is in neither form, and is refused.
 - A correction that could be refused for several reasons is given the first of these: its name has one, it would make a loop, there are 10,000.
