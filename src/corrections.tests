@@ -4,6 +4,7 @@ import server/scenarios { Reply, TestClient, becomes_true, kill, set_peer, start
 import ./helpers {
   add_member, behind_the_servers_back, correct, correction_of, log_in, try_correct, with_server,
   with_trap, add_site, catch_of, individuals, add_controller, upload, dead_bulb, sheet_at,
+  with_awkward_names,
 }
 import ./survey
 
@@ -279,6 +280,18 @@ test "names are corrected at every site, past and future, until the corrections 
     }
 
     expect all_results(rae, wood) == as_uploaded
+  })
+}
+
+test "a correction takes a name as it was uploaded, without the ' that a sheet puts before it" {
+  with_awkward_names((root, site, _) => {
+    sheet = root.get("{site}/species.csv").body
+    _ = correct(root, "'73.342", "Noctua pronuba")
+    expect root.get("{site}/species.csv").body == sheet
+
+    _ = correct(root, "73.342", "Noctua pronuba")
+    expect species_of(root, site)
+      == [`moth, "small" 1 1`, "noctua pronuba 2 1", "weisses ordensband 2 1"]
   })
 }
 

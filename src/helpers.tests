@@ -24,6 +24,21 @@ pub fn with_trap(scene: fn(TestClient, Str, TestClient)) {
   })
 }
 
+// The same, but the site is 007, and it has a night of names that a spreadsheet might change.
+pub fn with_awkward_names(scene: fn(TestClient, Str, TestClient)) {
+  with_server(() => {
+    root = log_in("root")
+    site = add_site(root, "007")
+    trap = add_controller(root, site, "North")
+    upload(
+      trap,
+      "2026-06-01",
+      `{"counts": {"73.342": 2, "Weißes Ordensband": 1, "WEISSES ORDENSBAND": 1, "Moth, \"small\"": 1}}`,
+    )
+    scene(root, site, trap)
+  })
+}
+
 pub fn password_of(name: Str) -> Text { "{name}'s password" }
 
 pub fn try_log_in(name: Str, password: Str) -> Reply {

@@ -6,7 +6,7 @@ import server/scenarios { TestClient, anonymous, as_user, becomes_true, move_clo
 import ./helpers {
   add_controller, add_member, add_site, add_trap, ask_for_key, behind_the_servers_back, catch_of,
   correct, dead_bulb, id_of, individuals, log_in, named, new_member, password_of, sheet_at,
-  try_log_in, upload, with_key, with_server, with_trap,
+  try_log_in, upload, with_key, with_server, with_trap, with_awkward_names,
 }
 
 with scenarios
@@ -28,6 +28,17 @@ test "the first admin logs in and adds sites, which strangers can't see" {
   })
 }
 
+test "a site's name is up to 100 characters, and its case counts" {
+  with_server(() => {
+    root = log_in("root")
+    for name in ["Wytham", "wytham", "é".repeat(100)] {
+      expect root.post("/sites", named(name)).status() == 201
+    }
+
+    expect root.post("/sites", named("é".repeat(101))).status() == 400
+  })
+}
+
 // ## Members
 
 test "a researcher reads, an ecologist adds sites, and only an admin manages members" {
@@ -45,6 +56,23 @@ test "a researcher reads, an ecologist adds sites, and only an admin manages mem
     expect root.post("/members", new_member("RAE", "admin")).status() == 409
     listed = root.get("/members")
     expect listed.int_at("items.size") == 3 and listed.contains(`"name":"eco","role":"ecologist"`)
+  })
+}
+
+test "a member's name is up to 64 bytes, and their password is 8 characters and isn't common" {
+  with_server(() => {
+    root = log_in("root")
+    attempts: List<(Text, Text, Int)> = [
+      ("m".repeat(64), "abcdwxyz", 201),
+      ("m".repeat(65), "abcdwxyz", 400),
+      ("rae", "abcdwxy", 400),
+      ("rae", "12345678", 400),
+    ]
+    for (name, password, status) in attempts {
+      body = json.object().put("name", name).put("password", password).put("role", "researcher")
+      expect (name, password, root.post("/members", body.finish()).status())
+        == (name, password, status)
+    }
   })
 }
 
@@ -511,6 +539,30 @@ test "a missing estimate is blank, and a site's name can't run as a formula" {
     expect sheet_at(root, "{site}/estimate.csv")[1] == `'=SUM(1,"2")|||1|1|0|0|0|0||||0`
     expect sheet_at(root, "{site}/curve.csv")[1] == `'=SUM(1,"2")|2026-06-01|1|1|0|0`
     expect sheet_at(root, "{site}/nights.csv")[1] == `'=SUM(1,"2")|2026-06-01|1|0|0|0.00|0`
+  })
+}
+
+test "each sheet has its own file name, a byte-order mark and lines that end in CR LF" {
+  sheets: List<(Text, List<Text>)> = [
+    ("curve", [`"'007","2026-06-01","1","1","5","3"`]),
+    ("estimate", [`"'007","","","1","1","5","3","1","2","3.00","3.00","5.18","0"`]),
+    ("nights", [`"'007","2026-06-01","1","5","3","5.00","0"`]),
+    (
+      "species",
+      [
+        `"'007","'73.342","2","1","2026-06-01","2026-06-01"`,
+        `"'007","moth, ""small""","1","1","2026-06-01","2026-06-01"`,
+        `"'007","weisses ordensband","2","1","2026-06-01","2026-06-01"`,
+      ],
+    ),
+  ]
+  with_awkward_names((root, site, _) => {
+    for (name, rows) in sheets {
+      reply = root.get("{site}/{name}.csv")
+      expect reply.header("content-disposition").contains("filename=\"site-1-{name}.csv\"")
+      expect reply.body.starts_with("\u{feff}site,")
+      expect reply.body.cut_text("\r\n").1 == "{rows.join("\r\n")}\r\n"
+    }
   })
 }
 

@@ -68,6 +68,16 @@ test "results take only a range, lists only a page, reports both, and an upload 
   })
 }
 
+test "a limit has to be from 1 to a page's size, and a name after ?? is unknown" {
+  with_trap((root, site, _) => {
+    for path in ["/sites?limit=", "/sites?limit=0", "/sites?limit=101", "{site}/reports?limit=26"] {
+      expect_refusal(root, path, "limit")
+    }
+
+    expect_refusal(root, "{site}/richness??from=2026-06-01", "?from")
+  })
+}
+
 // ## Every route
 
 fn path_of(pattern: Str) -> Text {

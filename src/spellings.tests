@@ -8,7 +8,7 @@ import server/test_db
 import ./database
 import ./helpers {
   admin_settings, ask_for_key, password_of, with_key, behind_the_servers_back, correction_of,
-  log_in, sheet_at, try_correct, upload, with_trap,
+  log_in, sheet_at, try_correct, upload, with_trap, with_awkward_names,
 }
 import ./main
 
@@ -60,6 +60,52 @@ test "a name's 200 bytes are those sent, and the error for a longer one quotes i
     for refusal in refusals {
       expect refusal.status() == 400 and refusal.text_at("error").contains("xxxxxxxxxx")
     }
+  })
+}
+
+test "each refusal of an upload's names has its own words, which an exclusion gets too" {
+  blank = "\u{200b}"
+  too_long = "x" + "é".repeat(100)
+  refusals: List<(List<(Text, Int)>, Text)> = [
+    ([(blank, 1)], "A species' name is blank."),
+    ([(too_long, 1)], "The species' name that starts \"x{"é".repeat(49)}\" is over 200 bytes."),
+    (List.filled_by(5_001, n => ("{n}", 1)), "A report has at most 5000 species."),
+    ([(`A"b`, 1_000_000_000), (`a"b`, 1)], `The counts of "a"b" add up to over a billion.`),
+  ]
+  with_awkward_names((root, site, trap) => {
+    before = root.get("{site}/reports").body
+    for (counts, words) in refusals {
+      expected = (400, json.object().put("error", words).finish())
+      reply = trap.put("/nights/2026-06-01", with_counts(json.encode(Map.of_pairs(counts))))
+      expect (reply.status(), reply.body) == expected
+      expect root.get("{site}/reports").body == before
+
+      if counts is [(name, _)] {
+        exclusion = try_correct(root, name, none)
+        expect (exclusion.status(), exclusion.body) == expected
+      }
+    }
+  })
+}
+
+test "a name with half of a surrogate pair is refused, by an error that names the field" {
+  with_trap((root, _, trap) => {
+    uploaded = trap.put("/nights/2026-06-01", with_counts(`{"a\ud83d": 1}`))
+    expect uploaded.status() == 400 and uploaded.text_at("field") == "counts"
+    excluded = root.post("/corrections", `{"name": "a\ud83d", "exclude": true}`)
+    expect excluded.status() == 400 and excluded.text_at("field") == "name"
+  })
+}
+
+test "a name that grows past 200 bytes in lower case is corrected as it was uploaded" {
+  (uploaded, listed) = ("\u{130}".repeat(100), "i\u{307}".repeat(100))
+  with_awkward_names((root, site, trap) => {
+    upload(trap, "2026-06-02", with_counts(json.object().put(uploaded, 1).finish()))
+    expect root.get("{site}/species?from=2026-06-02").text_at("items.0.species") == listed
+    expect try_correct(root, listed, none).status() == 400
+    expect try_correct(root, uploaded, none).status() == 201
+    expect root.get("{site}/nights.csv").body.lines()[2]
+      == `"'007","2026-06-02","1","0","0","0.00","1"`
   })
 }
 
