@@ -1,5 +1,7 @@
 // Adds up a site's reports, one at a time in date order, into its curve, its estimate, its
 // list of species and each night's own catch.
+part survey/terms, survey/lemmas
+
 import json { Json }
 import time { Date }
 import ./chains { Chains }
@@ -139,9 +141,16 @@ pub fn Survey.add(edit self, night: Date, outcome: Outcome) {
 
   proof species_of_night(old @totals, @catches, Catch { night, counts }, @chains)
   proof nights_in_order(old @nightly, old @curve, @catches, night)
-  proof later_total(@nightly, old @nightly, @catches, Catch { night, counts }, added, @chains)
-  proof later_nights(@totals, old @totals, @catches, Catch { night, counts }, @chains)
-  proof later_catch(@catches, Catch { night, counts }, old @curve)
+  proof only_own_night_grows(
+    @nightly,
+    old @nightly,
+    @catches,
+    Catch { night, counts },
+    added,
+    @chains,
+  )
+  proof tallies_gain_night(@totals, old @totals, @catches, Catch { night, counts }, @chains)
+  proof earlier_points_stay(@catches, Catch { night, counts }, old @curve)
   @catches = proof_only(@catches + [Catch { night, counts }])
   prove SpecSet.of(@totals.keys()) == species_in(@catches, @chains)
   proof as_many_as_keys(@totals, species_in(@catches, @chains))
@@ -360,314 +369,4 @@ pub fn Survey.species_list(self) -> List<Observed> {
 
   items.sort_by(item => item.species[..])
   items
-}
-
-// ## The claims' terms
-
-// A name as it was reported, and its count.
-type Entry = MapEntry<Text, Count>
-
-spec fn total_of(species: Text, totals: Map<Text, Tally>) -> Int {
-  totals.get(species)?.individuals else 0
-}
-
-spec fn abundances(totals: Map<Text, Tally>) -> [Int] {
-  totals.values().map(tally => tally.individuals)
-}
-
-spec fn sum_of(totals: Map<Text, Tally>) -> Int { totals.values().sum(tally => tally.individuals) }
-
-// Each point is for a later night than the one before it, and has no fewer species.
-spec fn is_rising(curve: [Point]) -> Bool {
-  every i in 1..curve.size {
-    curve[i - 1].night < curve[i].night and curve[i - 1].species <= curve[i].species
-  }
-}
-
-spec fn end_of(curve: [Point]) -> Int { curve.last()?.species else 0 }
-spec fn trap_nights_of(curve: [Point]) -> Int { curve.last()?.trap_nights else 0 }
-spec fn individuals_of(curve: [Point]) -> Int { curve.last()?.individuals else 0 }
-
-// The last point is for `night`, and the points of earlier nights are as they were.
-spec fn ends_with_night(curve: [Point], before: [Point], night: Date) -> Bool {
-  earlier = if before.last()?.night == some(night) { before[..before.size - 1] } else { before }
-  curve.size == earlier.size + 1
-    and curve[..earlier.size] == earlier
-    and curve[earlier.size].night == night
-}
-
-spec fn up_to(night: Date, catches: [Catch]) -> [Catch] {
-  catches.filter(caught => caught.night <= night)
-}
-
-spec fn is_total_of(point: Point, catches: [Catch], chains: Chains) -> Bool {
-  point.trap_nights == catches.size
-    and point.individuals == catches.sum(caught => included_in(caught.counts.entry_list(), chains))
-    and point.species == species_in(catches, chains).size()
-}
-
-spec fn on(night: Date, catches: [Catch]) -> [Catch] {
-  catches.filter(caught => caught.night == night)
-}
-
-spec fn is_night_of(total: NightTotal, catches: [Catch], chains: Chains) -> Bool {
-  total.traps == catches.size
-    and total.individuals == catches.sum(caught => included_in(caught.counts.entry_list(), chains))
-    and total.individuals + total.excluded == catches.sum(caught => caught.counts.values().sum())
-    and total.species == species_in(catches, chains).size()
-}
-
-// The number of species in `entries` that `totals` doesn't have as last caught on `night`.
-spec fn new_on(night: Date, totals: Map<Text, Tally>, entries: [Entry], chains: Chains) -> Int {
-  last = entries.last() else return 0
-  earlier = entries[..entries.size - 1]
-  is_new = last.value > 0
-    and chains.species_of(last.key) is some(species)
-    and counted_as(species, earlier, chains) == 0
-    and totals.get(species)?.last_night != some(night)
-  new_on(night, totals, earlier, chains) + if is_new { 1 } else { 0 }
-}
-
-// How a report for `night` changes the nights' totals.
-spec fn is_next_nightly(
-  after: [NightTotal],
-  before: [NightTotal],
-  night: Date,
-  added: Added,
-) -> Bool {
-  is_begun = before.last()?.night == some(night)
-  at = if is_begun { before.size - 1 } else { before.size }
-  was = if is_begun {
-    before[at]
-  } else {
-    NightTotal { night, traps: 0, individuals: 0, species: 0, excluded: 0 }
-  }
-
-  after.size == at + 1
-    and after[..at] == before[..at]
-    and after[at].night == night
-    and after[at].traps == was.traps + 1
-    and after[at].individuals == was.individuals + added.individuals
-    and after[at].species == was.species + added.species
-    and after[at].excluded == was.excluded + added.excluded
-}
-
-spec fn moths_of(species: Text, catches: [Catch], chains: Chains) -> Int {
-  catches.sum(caught => counted_as(species, caught.counts.entry_list(), chains))
-}
-
-spec fn counted_as(species: Text, entries: [Entry], chains: Chains) -> Int {
-  entries.sum(entry => if chains.species_of(entry.key) == species { entry.value } else { 0 })
-}
-
-spec fn included_in(entries: [Entry], chains: Chains) -> Int {
-  entries.sum(entry => if chains.species_of(entry.key) is none { 0 } else { entry.value })
-}
-
-spec fn species_in(catches: [Catch], chains: Chains) -> SpecSet<Text> {
-  last = catches.last() else return SpecSet<Text>()
-  species_in(catches[..catches.size - 1], chains)
-    .union(species_caught(last.counts.entry_list(), chains))
-}
-
-spec fn species_caught(entries: [Entry], chains: Chains) -> SpecSet<Text> {
-  last = entries.last() else return SpecSet<Text>()
-  earlier = species_caught(entries[..entries.size - 1], chains)
-  if last.value > 0 and chains.species_of(last.key) is some(species) {
-    earlier.with_key(species)
-  } else {
-    earlier
-  }
-}
-
-spec fn nights_of(species: Text, catches: [Catch], chains: Chains) -> SpecSet<Date> {
-  last = catches.last() else return SpecSet<Date>()
-  earlier = nights_of(species, catches[..catches.size - 1], chains)
-  if counted_as(species, last.counts.entry_list(), chains) > 0 {
-    earlier.with_key(last.night)
-  } else {
-    earlier
-  }
-}
-
-// Whether there are `count` nights, of which these are the first and the last.
-spec fn is_span_of(count: Int, first: Date, last: Date, nights: SpecSet<Date>) -> Bool {
-  nights.size() == count and nights.has(first) and nights.has(last) and every night: Date {
-    if nights.has(night) { first <= night <= last }
-  }
-}
-
-spec fn has_nights(tally: Tally?, nights: SpecSet<Date>) -> Bool {
-  found = tally else return nights.is_empty()
-  is_span_of(found.nights, found.first_night, found.last_night, nights)
-}
-
-// How a report for `night` changes a species' nights.
-spec fn is_next_tally(after: Tally?, before: Tally?, night: Date, was_caught: Bool) -> Bool {
-  if not was_caught { return after == before }
-  tally = after else return false
-  earlier = before
-    else return tally.nights == 1 and tally.first_night == night and tally.last_night == night
-  tally.first_night == earlier.first_night
-    and tally.last_night == night
-    and tally.nights == earlier.nights + if earlier.last_night == night { 0 } else { 1 }
-}
-
-// ## Lemmas
-
-// A catch that's no earlier than the others leaves the earlier nights' points as they were.
-proof fn later_catch(catches: [Catch], added: Catch, curve: [Point]) {
-  require every caught in catches { caught.night <= added.night }
-  claim identical(up_to(added.night, catches + [added]), catches + [added])
-  claim every point in curve {
-    if point.night < added.night {
-      identical(up_to(point.night, catches + [added]), up_to(point.night, catches))
-    }
-  }
-}
-
-// A catch that's no earlier than the others adds its night to those of the species in it.
-proof fn later_nights(
-  after: Map<Text, Tally>,
-  before: Map<Text, Tally>,
-  catches: [Catch],
-  added: Catch,
-  chains: Chains,
-) {
-  require every _, tally in before { tally.last_night <= added.night }
-  require every species: Text {
-    has_nights(before.get(species), nights_of(species, catches, chains))
-  }
-
-  require every species: Text {
-    is_next_tally(
-      after.get(species),
-      before.get(species),
-      added.night,
-      counted_as(species, added.counts.entry_list(), chains) > 0,
-    )
-  }
-
-  claim every _, tally in after { tally.last_night <= added.night }
-  claim every species: Text {
-    has_nights(after.get(species), nights_of(species, catches + [added], chains))
-  } by {
-    later_night(
-      after.get(species),
-      before.get(species),
-      nights_of(species, catches, chains),
-      added.night,
-    )
-  }
-}
-
-proof fn later_night(after: Tally?, before: Tally?, nights: SpecSet<Date>, night: Date) {
-  require has_nights(before, nights), if before is some(tally) { tally.last_night <= night }
-  claim if is_next_tally(after, before, night, true) { has_nights(after, nights.with_key(night)) }
-}
-
-// Only the last of the totals can be for a night that's no earlier than the others.
-proof fn nights_in_order(nightly: [NightTotal], curve: [Point], catches: [Catch], night: Date) {
-  require is_rising(curve), nightly.size == curve.size
-  require every at in 0..nightly.size { nightly[at].night == curve[at].night }
-  require if curve.last() is some(last) { last.night <= night }
-  require every caught in catches { curve.last() is some(last) and caught.night <= last.night }
-  claim every at in 0..nightly.size - 1 { nightly[at].night < night }
-  claim nightly.last()?.night == some(night) or on(night, catches).size == 0
-}
-
-// A catch adds to its own night's total, and leaves the others as they were.
-proof fn later_total(
-  after: [NightTotal],
-  before: [NightTotal],
-  catches: [Catch],
-  caught: Catch,
-  added: Added,
-  chains: Chains,
-) {
-  require every total in before { is_night_of(total, on(total.night, catches), chains) }
-  require every at in 0..before.size - 1 { before[at].night < caught.night }
-  require before.last()?.night == some(caught.night) or on(caught.night, catches).size == 0
-  require is_next_nightly(after, before, caught.night, added)
-  require added.individuals == included_in(caught.counts.entry_list(), chains)
-  require added.individuals + added.excluded == caught.counts.values().sum()
-  require species_in(on(caught.night, catches) + [caught], chains).size()
-    == species_in(on(caught.night, catches), chains).size() + added.species
-  claim every total in after {
-    is_night_of(total, on(total.night, catches + [caught]), chains)
-  }
-
-  prove is_night_of(after[after.size - 1], on(caught.night, catches) + [caught], chains)
-}
-
-// The species that a catch adds to its night are those that weren't last caught on it.
-proof fn species_of_night(
-  totals: Map<Text, Tally>,
-  catches: [Catch],
-  caught: Catch,
-  chains: Chains,
-) {
-  require every _, tally in totals { tally.last_night <= caught.night }
-  require every species: Text {
-    has_nights(totals.get(species), nights_of(species, catches, chains))
-  }
-
-  claim species_in(on(caught.night, catches) + [caught], chains).size()
-    == species_in(on(caught.night, catches), chains).size()
-      + new_on(caught.night, totals, caught.counts.entry_list(), chains)
-
-  spec so_far = species_in(on(caught.night, catches), chains)
-  prove every species: Text {
-    so_far.has(species) == (totals.get(species)?.last_night == some(caught.night))
-  } by {
-    caught_on(species, caught.night, catches, chains)
-  }
-
-  count_new(so_far, caught.night, totals, caught.counts.entry_list(), chains)
-}
-
-proof fn count_new(
-  so_far: SpecSet<Text>,
-  night: Date,
-  totals: Map<Text, Tally>,
-  entries: [Entry],
-  chains: Chains,
-) {
-  require every species: Text {
-    so_far.has(species) == (totals.get(species)?.last_night == some(night))
-  }
-
-  claim so_far.union(species_caught(entries, chains)).size()
-    == so_far.size() + new_on(night, totals, entries, chains)
-
-  last = entries.last() else return
-  earlier = entries[..entries.size - 1]
-  count_new(so_far, night, totals, earlier, chains)
-  if last.value > 0 and chains.species_of(last.key) is some(species) {
-    has_moths(species, earlier, chains)
-    prove so_far.union(species_caught(entries, chains))
-      == so_far.union(species_caught(earlier, chains)).with_key(species)
-  }
-}
-
-proof fn caught_on(species: Text, night: Date, catches: [Catch], chains: Chains) {
-  claim species_in(on(night, catches), chains).has(species)
-    == nights_of(species, catches, chains).has(night)
-
-  last = catches.last() else return
-  earlier = catches[..catches.size - 1]
-  caught_on(species, night, earlier, chains)
-  has_moths(species, last.counts.entry_list(), chains)
-}
-
-proof fn has_moths(species: Text, entries: [Entry], chains: Chains) {
-  claim counted_as(species, entries, chains) >= 0
-  claim species_caught(entries, chains).has(species) == (counted_as(species, entries, chains) > 0)
-
-  if entries.size > 0 { has_moths(species, entries[..entries.size - 1], chains) }
-}
-
-proof fn as_many_as_keys(totals: Map<Text, Tally>, species: SpecSet<Text>) {
-  require SpecSet.of(totals.keys()) == species
-  claim totals.size == species.size()
 }
