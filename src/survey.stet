@@ -95,26 +95,9 @@ pub fn Survey.add(edit self, night: Date, outcome: Outcome) {
   // **A failed night adds nothing.**
   claim if outcome is :failure(_) { identical(self, old self) }
 
-  // **Each moth is counted once.**
+  // **Counts are added once.** The type's claims then say what each figure has to be.
   claim if outcome is :counts(counts) {
     identical(@catches, old @catches + [Catch { night, counts }])
-  }
-
-  claim if outcome is :counts(counts) {
-    every species: Text {
-      total_of(species, @totals)
-        == total_of(species, old @totals) + counted_as(species, counts.entry_list(), @chains)
-    }
-  }
-
-  // **A trap that worked gives its night a point,** whether or not it caught anything.
-  claim if outcome is :counts(_) { ends_with_night(@curve, old @curve, night) }
-
-  // **It adds one trap-night, and its moths,** to that point.
-  claim if outcome is :counts(counts) {
-    trap_nights_of(@curve) == trap_nights_of(old @curve) + 1
-      and individuals_of(@curve)
-        == individuals_of(old @curve) + included_in(counts.entry_list(), @chains)
   }
 
   :counts(counts) = outcome else return

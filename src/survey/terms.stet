@@ -22,16 +22,7 @@ spec fn is_rising(curve: [Point]) -> Bool {
 }
 
 spec fn end_of(curve: [Point]) -> Int { curve.last()?.species else 0 }
-spec fn trap_nights_of(curve: [Point]) -> Int { curve.last()?.trap_nights else 0 }
 spec fn individuals_of(curve: [Point]) -> Int { curve.last()?.individuals else 0 }
-
-// The last point is for `night`, and the points of earlier nights are as they were.
-spec fn ends_with_night(curve: [Point], before: [Point], night: Date) -> Bool {
-  earlier = if before.last()?.night == some(night) { before[..before.size - 1] } else { before }
-  curve.size == earlier.size + 1
-    and curve[..earlier.size] == earlier
-    and curve[earlier.size].night == night
-}
 
 spec fn up_to(night: Date, catches: [Catch]) -> [Catch] {
   catches.filter(caught => caught.night <= night)
