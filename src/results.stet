@@ -196,7 +196,7 @@ ResultsIn is cached.Question<Text> {
       last reports.survey_of returned survey and match result {
         :richness(found) => @topic is :richness and found == survey.richness()
         :species(items) => @topic is :species and items == survey.species_list()
-        :nights(totals) => @topic is :nights and totals == survey.nightly
+        :nights(totals) => @topic is :nights and totals == survey.nightly()
       }
     }
 
@@ -205,7 +205,7 @@ ResultsIn is cached.Question<Text> {
     match @topic {
       :richness => :richness(survey.richness())
       :species => :species(survey.species_list())
-      :nights => :nights(survey.nightly)
+      :nights => :nights(survey.nightly())
     }
   }
 }

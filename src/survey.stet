@@ -27,68 +27,67 @@ pub data Catch { night: Date, counts: Counts }
 // A species' moths, and the dates on which any trap caught some.
 data Tally { individuals: Int, nights: Int, first_night: Date, last_night: Date }
 
+// What some catches add up to. The moths that are `excluded` are in none of the other numbers.
+data Sums { trap_nights: Int = 0, individuals: Int = 0, species: Int = 0, excluded: Int = 0 }
+
+// A date on which at least one trap worked. `so_far` includes the earlier nights.
+data Night { date: Date, own: Sums, so_far: Sums }
+
 // `totals` has each species that has been caught, once names are corrected by `chains`. `catches`
 // is all that has been added, which only proofs see.
 pub type Survey {
   pub readonly chains: Chains,
   totals: Map<Text, Tally> = Map(),
-  excluded: Int = 0,
-  curve: List<Point> = [],
-  pub readonly nightly: List<NightTotal> = [],
+  nights: List<Night> = [],
   pub readonly catches: ProofOnly<List<Catch>> = proof_only([]),
 }
+  // **Each species that was caught has all of its moths, and the dates on which they came.**
+  claim SpecSet.of(@totals.keys()) == species_in(@catches, @chains)
   claim every _, tally in @totals { tally.individuals >= 1 }
-  claim is_rising(@curve) and end_of(@curve) == @totals.size
-  claim individuals_of(@curve) == sum_of(@totals)
-
-  // **Each moth is under one species or is excluded.**
-  claim sum_of(@totals) + @excluded == @catches.sum(caught => caught.counts.values().sum())
-
-  // **The totals and every point are those of the catches,** however many there have been.
   claim every species: Text {
     total_of(species, @totals) == moths_of(species, @catches, @chains)
   }
-  claim every point in @curve { is_total_of(point, up_to(point.night, @catches), @chains) }
-
-  // **A species' nights are the dates on which it was caught.**
   claim every species: Text {
     has_nights(@totals.get(species), nights_of(species, @catches, @chains))
   }
-  claim every _, tally in @totals {
-    @curve.last() is some(last) and tally.last_night <= last.night
-  }
 
-  // **The curve has a point for each night on which a trap worked, and for no other.**
+  // **There's a night for each date on which a trap worked, in order, and for no other.**
+  claim is_in_order(@nights)
   claim every caught in @catches {
-    any point in @curve { point.night == caught.night }
+    any night in @nights { night.date == caught.night }
+  }
+  claim every night in @nights {
+    any caught in @catches { night.date == caught.night }
   }
 
-  claim every point in @curve {
-    any caught in @catches { point.night == caught.night }
+  // **A night's sums are those of its own catches, and of all those up to it.**
+  claim every night in @nights { is_sum_of(night.own, on(night.date, @catches), @chains) }
+  claim every night in @nights {
+    is_sum_of(night.so_far, up_to(night.date, @catches), @chains)
   }
 
-  claim every caught in @catches { @curve.last() is some(last) and caught.night <= last.night }
-  claim SpecSet.of(@totals.keys()) == species_in(@catches, @chains)
+  // **Each moth is under one species or is excluded, and is in one night's own sums.**
+  claim is_sum_of(overall(@nights), @catches, @chains)
+  claim overall(@nights).species == @totals.size
+  claim overall(@nights).individuals == sum_of(@totals)
+  claim overall(@nights).individuals == @nights.sum(night => night.own.individuals)
+  claim overall(@nights).excluded == @nights.sum(night => night.own.excluded)
 
-  // **Those nights each have a total, which is that of their own catches alone.** So it's the same
-  // whichever other nights were added.
-  claim @nightly.size == @curve.size
-  claim every at in 0..@nightly.size { @nightly[at].night == @curve[at].night }
-  claim every total in @nightly { is_night_of(total, on(total.night, @catches), @chains) }
-
-  // **The nights' totals add up to the whole range's.**
-  claim @nightly.sum(total => total.individuals) == sum_of(@totals)
-  claim @nightly.sum(total => total.excluded) == @excluded
+  // Nothing is later than the last night.
+  claim every caught in @catches { @nights.last() is some(last) and caught.night <= last.date }
+  claim every _, tally in @totals {
+    @nights.last() is some(last) and tally.last_night <= last.date
+  }
 
 pub fn Survey.new(take chains: Chains) -> Survey {
-  claim result.totals.is_empty() and result.curve.is_empty() and result.catches.is_empty()
+  claim result.totals.is_empty() and result.nights.is_empty() and result.catches.is_empty()
   claim identical(result.chains, old chains)
 
   Survey { chains }
 }
 
 pub fn Survey.add(edit self, night: Date, outcome: Outcome) {
-  require if @curve.last() is some(last) { last.night <= night }
+  require if @nights.last() is some(last) { last.date <= night }
 
   claim identical(@chains, old @chains)
 
@@ -101,47 +100,21 @@ pub fn Survey.add(edit self, night: Date, outcome: Outcome) {
   }
 
   :counts(counts) = outcome else return
-  prove if @curve.last() is some(last) { is_total_of(last, @catches, @chains) } by {
-    filter_all(@catches, caught => caught.night <= @curve[@curve.size - 1].night)
-  }
-
-  var point = Point { night, trap_nights: 0, individuals: 0, species: 0 }
-  if @curve.last() is some(last) {
-    point = Point { ..last, night }
-    if last.night == night { _ = @curve.pop() }
-  }
-
-  prove point.trap_nights == @catches.size
-  prove point.individuals
-    == @catches.sum(caught => included_in(caught.counts.entry_list(), @chains))
   added = add_counts(edit @totals, night, counts, @chains)
-  @excluded += added.excluded
-  point.trap_nights += 1
-  point.individuals += added.individuals
-  point.species = @totals.size
-  @curve.push(point)
-  add_to_night(edit @nightly, night, added)
+  add_to_night(edit @nights, night, added)
 
-  proof species_of_night(old @totals, @catches, Catch { night, counts }, @chains)
-  proof nights_in_order(old @nightly, old @curve, @catches, night)
-  proof only_own_night_grows(
-    @nightly,
-    old @nightly,
-    @catches,
-    Catch { night, counts },
-    added,
-    @chains,
-  )
-  proof tallies_gain_night(@totals, old @totals, @catches, Catch { night, counts }, @chains)
-  proof earlier_points_stay(@catches, Catch { night, counts }, old @curve)
-  @catches = proof_only(@catches + [Catch { night, counts }])
-  prove SpecSet.of(@totals.keys()) == species_in(@catches, @chains)
-  proof as_many_as_keys(@totals, species_in(@catches, @chains))
-  prove is_total_of(point, up_to(night, @catches), @chains)
+  spec caught = Catch { night, counts }
+  proof species_of_night(old @totals, @catches, caught, @chains)
+  proof tallies_gain_night(@totals, old @totals, @catches, caught, @chains)
+  proof as_many_as_keys(@totals, species_in(@catches + [caught], @chains))
+  proof only_own_night_grows(@nights, old @nights, @catches, caught, added, @chains)
+  proof earlier_points_stay(@nights, old @nights, @catches, caught, added, @chains)
+  @catches = proof_only(@catches + [caught])
 }
 
-// What one trap adds to its night. `species` leaves out those that another had already caught then.
-data Added { individuals: Int, species: Int, excluded: Int }
+// What one trap's catch adds. `new_tonight` counts its species that no other trap had caught that
+// night, and `new_overall` those that none had caught at all.
+data Added { individuals: Int = 0, excluded: Int = 0, new_tonight: Int = 0, new_overall: Int = 0 }
 
 fn add_counts(edit totals: Map<Text, Tally>, night: Date, counts: Counts, chains: Chains) -> Added {
   proved require every _, tally in totals { tally.individuals >= 1 }
@@ -154,8 +127,8 @@ fn add_counts(edit totals: Map<Text, Tally>, night: Date, counts: Counts, chains
   claim sum_of(totals) == sum_of(old totals) + included_in(counts.entry_list(), chains)
   claim result.individuals == included_in(counts.entry_list(), chains)
   claim result.individuals + result.excluded == counts.values().sum()
-  claim totals.size >= (old totals).size
-  claim result.species == new_on(night, old totals, counts.entry_list(), chains)
+  claim result.new_overall == totals.size - (old totals).size and result.new_overall >= 0
+  claim result.new_tonight == new_on(night, old totals, counts.entry_list(), chains)
   claim every species: Text {
     is_next_tally(
       totals.get(species),
@@ -168,7 +141,7 @@ fn add_counts(edit totals: Map<Text, Tally>, night: Date, counts: Counts, chains
   claim SpecSet.of(totals.keys())
     == SpecSet.of((old totals).keys()).union(species_caught(counts.entry_list(), chains))
 
-  var added = Added { individuals: 0, species: 0, excluded: 0 }
+  var added = Added {}
   spec var done: [Entry] = []
   for name, count in counts {
     // `done` has the entries that have been added so far.
@@ -188,7 +161,7 @@ fn add_counts(edit totals: Map<Text, Tally>, night: Date, counts: Counts, chains
     }
 
     invariant sum_of(totals) == sum_of(old totals) + included_in(done, chains)
-    invariant added.species == new_on(night, old totals, done, chains)
+    invariant added.new_tonight == new_on(night, old totals, done, chains)
     invariant every species: Text {
       totals.has(species)
         == ((old totals).has(species) or species_caught(done, chains).has(species))
@@ -204,8 +177,9 @@ fn add_counts(edit totals: Map<Text, Tally>, night: Date, counts: Counts, chains
 
     first = Tally { individuals: 0, nights: 1, first_night: night, last_night: night }
     edit tally = totals.get_or_insert(species, first)
-    is_new_tonight = tally.individuals == 0 or tally.last_night != night
-    if is_new_tonight { added.species += 1 }
+    is_new = tally.individuals == 0
+    if is_new { added.new_overall += 1 }
+    if is_new or tally.last_night != night { added.new_tonight += 1 }
     added.individuals += count
     tally.individuals += count
     if tally.last_night != night {
@@ -217,22 +191,72 @@ fn add_counts(edit totals: Map<Text, Tally>, night: Date, counts: Counts, chains
   added
 }
 
-fn add_to_night(edit nightly: List<NightTotal>, night: Date, added: Added) {
-  claim is_next_nightly(nightly, old nightly, night, added)
-  claim nightly.sum(total => total.individuals)
-    == (old nightly).sum(total => total.individuals) + added.individuals
-  claim nightly.sum(total => total.excluded)
-    == (old nightly).sum(total => total.excluded) + added.excluded
+fn add_to_night(edit nights: List<Night>, date: Date, added: Added) {
+  claim is_next_nights(nights, old nights, date, added)
+  claim nights.sum(night => night.own.individuals)
+    == (old nights).sum(night => night.own.individuals) + added.individuals
+  claim nights.sum(night => night.own.excluded)
+    == (old nights).sum(night => night.own.excluded) + added.excluded
 
-  if nightly.last()?.night != some(night) {
-    nightly.push(NightTotal { night, traps: 0, individuals: 0, species: 0, excluded: 0 })
+  if nights.last()?.date != some(date) {
+    nights.push(Night { date, own: Sums {}, so_far: nights.last()?.so_far else Sums {} })
   }
 
-  edit total = nightly[nightly.size - 1]
-  total.traps += 1
-  total.individuals += added.individuals
-  total.species += added.species
-  total.excluded += added.excluded
+  edit night = nights[nights.size - 1]
+  night.own.add_trap(added, added.new_tonight)
+  night.so_far.add_trap(added, added.new_overall)
+}
+
+fn Sums.add_trap(edit self, added: Added, new_species: Int) {
+  @trap_nights += 1
+  @individuals += added.individuals
+  @species += new_species
+  @excluded += added.excluded
+}
+
+fn Survey.curve(self) -> List<Point> {
+  // **It has a point for each date on which a trap worked, and for no other.**
+  claim result.size == @nights.size
+  claim every caught in @catches {
+    any point in result { point.night == caught.night }
+  }
+
+  claim every point in result {
+    any caught in @catches { point.night == caught.night }
+  }
+
+  // **Each has the totals of all the catches up to its date.**
+  claim every point in result { is_point_of(point, up_to(point.night, @catches), @chains) }
+
+  @nights.map(night => Point {
+    night: night.date,
+    trap_nights: night.so_far.trap_nights,
+    individuals: night.so_far.individuals,
+    species: night.so_far.species,
+  })
+}
+
+pub fn Survey.nightly(self) -> List<NightTotal> {
+  // **It has the curve's dates.**
+  claim result.map(total => total.night) == @curve().map(point => point.night)
+
+  // **Each total is that of its own night's catches alone.** So it's the same whichever other
+  // nights were added.
+  claim every total in result { is_night_of(total, on(total.night, @catches), @chains) }
+
+  // **They add up to the whole range's.**
+  claim if @richness() returns found {
+    result.sum(total => total.individuals) == found.individuals
+      and result.sum(total => total.excluded) == found.excluded
+  }
+
+  @nights.map(night => NightTotal {
+    night: night.date,
+    traps: night.own.trap_nights,
+    individuals: night.own.individuals,
+    species: night.own.species,
+    excluded: night.own.excluded,
+  })
 }
 
 pub type Mean = Decimal(2)
@@ -264,7 +288,7 @@ pub data Richness {
 pub Richness is Json { writes_null = true }
 
 pub fn Survey.richness(self) -> Richness {
-  claim result.curve == @curve and result.nights == @curve.size
+  claim result.curve == @curve() and result.nights == result.curve.size
   claim result.observed_species == @totals.size
   claim result.trap_nights == @catches.size
   claim result.individuals == sum_of(@totals)
@@ -278,10 +302,6 @@ pub fn Survey.richness(self) -> Richness {
     == @catches.sum(caught => included_in(caught.counts.entry_list(), @chains))
   claim result.individuals + result.excluded == @catches.sum(caught => caught.counts.values().sum())
 
-  // **The nights' own totals add up to both.**
-  claim result.individuals == @nightly.sum(total => total.individuals)
-  claim result.excluded == @nightly.sum(total => total.excluded)
-
   // **The estimate is never below the number of species observed,** and nor is its interval.
   claim if result.chao1 is some(found) { found.estimate.units >= 100 * result.observed_species }
   claim if result.chao1 is some(found) { found.lower_95.units >= 100 * result.observed_species }
@@ -290,16 +310,17 @@ pub fn Survey.richness(self) -> Richness {
   claim is_rising(result.curve) and end_of(result.curve) == result.observed_species
 
   totals = @totals.map((_, tally) => tally.individuals)
+  sums = @nights.last()?.so_far else Sums {}
   Richness {
-    nights: @curve.size,
-    trap_nights: @curve.last()?.trap_nights else 0,
-    individuals: @curve.last()?.individuals else 0,
-    excluded: @excluded,
+    nights: @nights.size,
+    trap_nights: sums.trap_nights,
+    individuals: sums.individuals,
+    excluded: sums.excluded,
     observed_species: totals.size,
     singletons: totals.count(total => total == 1),
     doubletons: totals.count(total => total == 2),
     chao1: chao1.estimate(totals),
-    curve: @curve,
+    curve: @curve(),
   }
 }
 

@@ -1,15 +1,57 @@
 // The lemmas that prove `Survey.add`. No caller relies on them.
 part of survey
 
-// A catch that's no earlier than the others leaves the earlier nights' points as they were.
-proof fn earlier_points_stay(catches: [Catch], added: Catch, curve: [Point]) {
-  require every caught in catches { caught.night <= added.night }
-  claim identical(up_to(added.night, catches + [added]), catches + [added])
-  claim every point in curve {
-    if point.night < added.night {
-      identical(up_to(point.night, catches + [added]), up_to(point.night, catches))
+// A catch that's no earlier than the others leaves the earlier nights' running sums as they were.
+proof fn earlier_points_stay(
+  after: [Night],
+  before: [Night],
+  catches: [Catch],
+  caught: Catch,
+  added: Added,
+  chains: Chains,
+) {
+  require is_in_order(before), if before.last() is some(last) { last.date <= caught.night }
+  require every earlier in catches { earlier.night <= caught.night }
+  require every night in before { is_sum_of(night.so_far, up_to(night.date, catches), chains) }
+  require is_next_nights(after, before, caught.night, added)
+  require is_sum_of(overall(after), catches + [caught], chains)
+  claim every night in after {
+    is_sum_of(night.so_far, up_to(night.date, catches + [caught]), chains)
+  }
+
+  prove identical(up_to(caught.night, catches + [caught]), catches + [caught])
+  prove every at in 0..before.size - 1 { before[at].date < caught.night }
+  prove every night in before {
+    if night.date < caught.night {
+      identical(up_to(night.date, catches + [caught]), up_to(night.date, catches))
     }
   }
+}
+
+// A catch adds to its own night's sums, and leaves the others' as they were.
+proof fn only_own_night_grows(
+  after: [Night],
+  before: [Night],
+  catches: [Catch],
+  caught: Catch,
+  added: Added,
+  chains: Chains,
+) {
+  require is_in_order(before), if before.last() is some(last) { last.date <= caught.night }
+  require every earlier in catches { before.last() is some(last) and earlier.night <= last.date }
+  require every night in before { is_sum_of(night.own, on(night.date, catches), chains) }
+  require is_next_nights(after, before, caught.night, added)
+  require added.individuals == included_in(caught.counts.entry_list(), chains)
+  require added.individuals + added.excluded == caught.counts.values().sum()
+  require species_in(on(caught.night, catches) + [caught], chains).size()
+    == species_in(on(caught.night, catches), chains).size() + added.new_tonight
+  claim every night in after {
+    is_sum_of(night.own, on(night.date, catches + [caught]), chains)
+  }
+
+  prove every at in 0..before.size - 1 { before[at].date < caught.night }
+  prove before.last()?.date == some(caught.night) or on(caught.night, catches).size == 0
+  prove is_sum_of(after[after.size - 1].own, on(caught.night, catches) + [caught], chains)
 }
 
 // A catch that's no earlier than the others adds its night to those of the species in it.
@@ -50,40 +92,6 @@ proof fn tallies_gain_night(
 proof fn tally_gains_night(after: Tally?, before: Tally?, nights: SpecSet<Date>, night: Date) {
   require has_nights(before, nights), if before is some(tally) { tally.last_night <= night }
   claim if is_next_tally(after, before, night, true) { has_nights(after, nights.with_key(night)) }
-}
-
-// Only the last of the totals can be for a night that's no earlier than the others.
-proof fn nights_in_order(nightly: [NightTotal], curve: [Point], catches: [Catch], night: Date) {
-  require is_rising(curve), nightly.size == curve.size
-  require every at in 0..nightly.size { nightly[at].night == curve[at].night }
-  require if curve.last() is some(last) { last.night <= night }
-  require every caught in catches { curve.last() is some(last) and caught.night <= last.night }
-  claim every at in 0..nightly.size - 1 { nightly[at].night < night }
-  claim nightly.last()?.night == some(night) or on(night, catches).size == 0
-}
-
-// A catch adds to its own night's total, and leaves the others as they were.
-proof fn only_own_night_grows(
-  after: [NightTotal],
-  before: [NightTotal],
-  catches: [Catch],
-  caught: Catch,
-  added: Added,
-  chains: Chains,
-) {
-  require every total in before { is_night_of(total, on(total.night, catches), chains) }
-  require every at in 0..before.size - 1 { before[at].night < caught.night }
-  require before.last()?.night == some(caught.night) or on(caught.night, catches).size == 0
-  require is_next_nightly(after, before, caught.night, added)
-  require added.individuals == included_in(caught.counts.entry_list(), chains)
-  require added.individuals + added.excluded == caught.counts.values().sum()
-  require species_in(on(caught.night, catches) + [caught], chains).size()
-    == species_in(on(caught.night, catches), chains).size() + added.species
-  claim every total in after {
-    is_night_of(total, on(total.night, catches + [caught]), chains)
-  }
-
-  prove is_night_of(after[after.size - 1], on(caught.night, catches) + [caught], chains)
 }
 
 // The species that a catch adds to its night are those that weren't last caught on it.

@@ -22,20 +22,34 @@ spec fn is_rising(curve: [Point]) -> Bool {
 }
 
 spec fn end_of(curve: [Point]) -> Int { curve.last()?.species else 0 }
-spec fn individuals_of(curve: [Point]) -> Int { curve.last()?.individuals else 0 }
+
+spec fn is_in_order(nights: [Night]) -> Bool {
+  every i in 1..nights.size {
+    nights[i - 1].date < nights[i].date and nights[i - 1].so_far.species <= nights[i].so_far.species
+  }
+}
+
+spec fn overall(nights: [Night]) -> Sums { nights.last()?.so_far else Sums {} }
 
 spec fn up_to(night: Date, catches: [Catch]) -> [Catch] {
   catches.filter(caught => caught.night <= night)
 }
 
-spec fn is_total_of(point: Point, catches: [Catch], chains: Chains) -> Bool {
+spec fn on(night: Date, catches: [Catch]) -> [Catch] {
+  catches.filter(caught => caught.night == night)
+}
+
+spec fn is_sum_of(sums: Sums, catches: [Catch], chains: Chains) -> Bool {
+  sums.trap_nights == catches.size
+    and sums.individuals == catches.sum(caught => included_in(caught.counts.entry_list(), chains))
+    and sums.individuals + sums.excluded == catches.sum(caught => caught.counts.values().sum())
+    and sums.species == species_in(catches, chains).size()
+}
+
+spec fn is_point_of(point: Point, catches: [Catch], chains: Chains) -> Bool {
   point.trap_nights == catches.size
     and point.individuals == catches.sum(caught => included_in(caught.counts.entry_list(), chains))
     and point.species == species_in(catches, chains).size()
-}
-
-spec fn on(night: Date, catches: [Catch]) -> [Catch] {
-  catches.filter(caught => caught.night == night)
 }
 
 spec fn is_night_of(total: NightTotal, catches: [Catch], chains: Chains) -> Bool {
@@ -56,28 +70,23 @@ spec fn new_on(night: Date, totals: Map<Text, Tally>, entries: [Entry], chains: 
   new_on(night, totals, earlier, chains) + if is_new { 1 } else { 0 }
 }
 
-// How a report for `night` changes the nights' totals.
-spec fn is_next_nightly(
-  after: [NightTotal],
-  before: [NightTotal],
-  night: Date,
-  added: Added,
-) -> Bool {
-  is_begun = before.last()?.night == some(night)
+// How a catch on `date` changes the nights.
+spec fn is_next_nights(after: [Night], before: [Night], date: Date, added: Added) -> Bool {
+  is_begun = before.last()?.date == some(date)
   at = if is_begun { before.size - 1 } else { before.size }
-  was = if is_begun {
-    before[at]
-  } else {
-    NightTotal { night, traps: 0, individuals: 0, species: 0, excluded: 0 }
-  }
-
+  own = if is_begun { before[at].own } else { Sums {} }
   after.size == at + 1
     and after[..at] == before[..at]
-    and after[at].night == night
-    and after[at].traps == was.traps + 1
-    and after[at].individuals == was.individuals + added.individuals
-    and after[at].species == was.species + added.species
-    and after[at].excluded == was.excluded + added.excluded
+    and after[at].date == date
+    and is_next_sums(after[at].own, own, added, added.new_tonight)
+    and is_next_sums(after[at].so_far, overall(before), added, added.new_overall)
+}
+
+spec fn is_next_sums(after: Sums, before: Sums, added: Added, new_species: Int) -> Bool {
+  after.trap_nights == before.trap_nights + 1
+    and after.individuals == before.individuals + added.individuals
+    and after.species == before.species + new_species
+    and after.excluded == before.excluded + added.excluded
 }
 
 spec fn moths_of(species: Text, catches: [Catch], chains: Chains) -> Int {
