@@ -1,25 +1,12 @@
-// Adds up a site's reports, one at a time in date order, into its curve, its estimate, its
-// list of species and each night's own catch.
-part survey/terms, survey/lemmas
+// Adds up a site's reports, one at a time in date order. The first three parts each make a result
+// from that, and the other two are only for proofs.
+part survey/richness, survey/species, survey/nightly, survey/terms, survey/lemmas
 
 import json { Json }
 import time { Date }
 import ./chains { Chains }
 import ./chao1
 import ./outcomes { Count, Counts, Outcome }
-
-// The running totals at the end of a night on which at least one trap worked.
-pub data Point { night: Date, trap_nights: Int, individuals: Int, species: Int }
-
-// One night's own catch, in all of the traps that worked. The moths that are `excluded` are in none
-// of the other numbers.
-pub data NightTotal is Json {
-  night: Date,
-  traps: Int,
-  individuals: Int,
-  species: Int,
-  excluded: Int,
-}
 
 // What one trap caught on a night when it worked, which may be nothing.
 pub data Catch { night: Date, counts: Counts }
@@ -212,165 +199,4 @@ fn Sums.add_trap(edit self, added: Added, new_species: Int) {
   @individuals += added.individuals
   @species += new_species
   @excluded += added.excluded
-}
-
-fn Survey.curve(self) -> List<Point> {
-  // **It has a point for each date on which a trap worked, and for no other.**
-  claim result.size == @nights.size
-  claim every caught in @catches {
-    any point in result { point.night == caught.night }
-  }
-
-  claim every point in result {
-    any caught in @catches { point.night == caught.night }
-  }
-
-  // **Each has the totals of all the catches up to its date.**
-  claim every point in result { is_point_of(point, up_to(point.night, @catches), @chains) }
-
-  @nights.map(night => Point {
-    night: night.date,
-    trap_nights: night.so_far.trap_nights,
-    individuals: night.so_far.individuals,
-    species: night.so_far.species,
-  })
-}
-
-pub fn Survey.nightly(self) -> List<NightTotal> {
-  // **It has the curve's dates.**
-  claim result.map(total => total.night) == @curve().map(point => point.night)
-
-  // **Each total is that of its own night's catches alone.** So it's the same whichever other
-  // nights were added.
-  claim every total in result { is_night_of(total, on(total.night, @catches), @chains) }
-
-  // **They add up to the whole range's.**
-  claim if @richness() returns found {
-    result.sum(total => total.individuals) == found.individuals
-      and result.sum(total => total.excluded) == found.excluded
-  }
-
-  @nights.map(night => NightTotal {
-    night: night.date,
-    traps: night.own.trap_nights,
-    individuals: night.own.individuals,
-    species: night.own.species,
-    excluded: night.own.excluded,
-  })
-}
-
-pub type Mean = Decimal(2)
-
-pub fn NightTotal.per_trap(self) -> Mean {
-  // **It's the nearest hundredth, and the greater one if two are as near.**
-  claim if @traps >= 1 and @individuals >= 0 {
-    -@traps < 2 * (result.units * @traps - 100 * @individuals) <= @traps
-  }
-
-  Mean.from_ratio(@individuals, @traps, :half_up)
-    else panic("a trap worked that night, and one report's moths fit in a Decimal")
-}
-
-// `nights` counts the dates on which a trap worked, and `trap_nights` counts each such trap.
-// The moths that are `excluded` are in none of the other numbers.
-pub data Richness {
-  nights: Int,
-  trap_nights: Int,
-  individuals: Int,
-  excluded: Int,
-  observed_species: Int,
-  singletons: Int,
-  doubletons: Int,
-  chao1: chao1.Estimate?,
-  curve: List<Point>,
-}
-
-pub Richness is Json { writes_null = true }
-
-pub fn Survey.richness(self) -> Richness {
-  claim result.curve == @curve() and result.nights == result.curve.size
-  claim result.observed_species == @totals.size
-  claim result.trap_nights == @catches.size
-  claim result.individuals == sum_of(@totals)
-  claim result.singletons == abundances(@totals).count(total => total == 1)
-  claim result.doubletons == abundances(@totals).count(total => total == 2)
-  claim (result.chao1 is none) == @totals.is_empty()
-  claim if result.chao1 is some(found) { chao1.is_chao1(found.estimate.units, abundances(@totals)) }
-
-  // **Each moth that was reported is in `individuals` or `excluded`, once.**
-  claim result.individuals
-    == @catches.sum(caught => included_in(caught.counts.entry_list(), @chains))
-  claim result.individuals + result.excluded == @catches.sum(caught => caught.counts.values().sum())
-
-  // **The estimate is never below the number of species observed,** and nor is its interval.
-  claim if result.chao1 is some(found) { found.estimate.units >= 100 * result.observed_species }
-  claim if result.chao1 is some(found) { found.lower_95.units >= 100 * result.observed_species }
-
-  // **The curve never decreases, and ends at the number of species observed.**
-  claim is_rising(result.curve) and end_of(result.curve) == result.observed_species
-
-  totals = @totals.map((_, tally) => tally.individuals)
-  sums = @nights.last()?.so_far else Sums {}
-  Richness {
-    nights: @nights.size,
-    trap_nights: sums.trap_nights,
-    individuals: sums.individuals,
-    excluded: sums.excluded,
-    observed_species: totals.size,
-    singletons: totals.count(total => total == 1),
-    doubletons: totals.count(total => total == 2),
-    chao1: chao1.estimate(totals),
-    curve: @curve(),
-  }
-}
-
-// `nights` counts the dates on which the species was caught, however many traps caught it.
-pub data Observed is Json {
-  species: Text,
-  individuals: Int,
-  nights: Int,
-  first_night: Date,
-  last_night: Date,
-}
-
-// The list is in order of the names' code points, which is that of their bytes.
-pub fn Survey.species_list(self) -> List<Observed> {
-  // **It has `observed_species` items, and their moths add up to `individuals`.**
-  claim if @richness() returns found {
-    result.size == found.observed_species
-      and result.sum(item => item.individuals) == found.individuals
-  }
-
-  // **Each species that was caught is listed once, in order, with all of its moths.**
-  claim every i in 1..result.size { result[i - 1].species < result[i].species }
-  claim every item in result {
-    item.individuals >= 1 and item.individuals == moths_of(item.species, @catches, @chains)
-  }
-
-  claim every species: Text {
-    if moths_of(species, @catches, @chains) > 0 {
-      any item in result { item.species == species }
-    }
-  }
-
-  // **Its nights are the dates on which it was caught.**
-  claim every item in result {
-    is_span_of(
-      item.nights,
-      item.first_night,
-      item.last_night,
-      nights_of(item.species, @catches, @chains),
-    )
-  }
-
-  var items = @totals.map((species, tally) => Observed {
-    species,
-    individuals: tally.individuals,
-    nights: tally.nights,
-    first_night: tally.first_night,
-    last_night: tally.last_night,
-  })
-
-  items.sort_by(item => item.species[..])
-  items
 }
