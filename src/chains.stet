@@ -1,5 +1,5 @@
 // Follows the project's corrections to the species that each name counts as.
-import ./outcomes
+import ./names
 
 // What each corrected name counts as, or none if it's excluded.
 pub type Links = Map<Text, Text?>
@@ -50,9 +50,9 @@ pub fn Chains.new(links: Links) -> Chains {
 // have one name with several kinds of punctuation, but a correction only has the plain kind.
 pub fn Chains.species_of(self, name: Str) -> Text? {
   // **It counts as its plain spelling does.**
-  claim result == @end_of(outcomes.with_plain_punctuation(name))
+  claim result == @end_of(names.with_plain_punctuation(name))
 
-  plain = outcomes.with_plain_punctuation(name)
+  plain = names.with_plain_punctuation(name)
   if not @ends.has(plain) { return plain }  // This saves a copy.
   @end_of(plain)
 }

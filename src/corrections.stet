@@ -10,7 +10,7 @@ import server/row_ids { Id }
 import server/verbs { Verbs }
 import ./access { Corrections, Ecologist, Member }
 import ./chains { Chains }
-import ./outcomes
+import ./names
 import ./query { Only }
 import ./results
 
@@ -45,8 +45,8 @@ fn add_correction(ecologist: Ecologist, edit tx: Tx, new: NewCorrection) -> Crea
     fail error.bad_request("Send either counts_as, or exclude as true.")
   }
 
-  name = standardized(new.name)
-  counts_as = new.counts_as.map(other => standardized(other))
+  name = names.standard(new.name)
+  counts_as = new.counts_as.map(other => names.standard(other))
 
   corrections = begin_change(edit tx, ecologist)
   if tx.one<Int>("select id from {corrections} where name = {name}") is not none {
@@ -65,10 +65,6 @@ fn add_correction(ecologist: Ecologist, edit tx: Tx, new: NewCorrection) -> Crea
     "insert into {corrections} (name, counts_as) values ({name}, {counts_as}) returning *"
   )
   Created(row.required(added))
-}
-
-fn standardized(name: Str) -> Text {
-  outcomes.standard_name(name) else fail outcomes.refusal_of(name)
 }
 
 // Whether `wanted` is `start`, or is further along its chain of corrections.

@@ -4,7 +4,6 @@
 
 import cores
 import error
-import json
 import settings
 import system
 import server/account
@@ -19,6 +18,7 @@ import ./access { Role }
 import ./accounts
 import ./corrections
 import ./database
+import ./names
 import ./reports
 import ./results
 import ./sites
@@ -64,11 +64,8 @@ fn add_routes(edit router: http.Router<Text>) {
   router.health("/healthz", () => true)
 }
 
-// An error's own message is logged, so one that quotes a species' name has a sentence for the
-// caller.
 fn error_reply(request: http.Request, e: error.Error) -> http.Response {
-  (sentence, [("species", name)]) = e.sentence() else return http.json_errors(request, e)
-  http.json(e.status, json.object().put("error", sentence.replace(`{species}`, name)).finish())
+  names.quoting_reply(e) else http.json_errors(request, e)
 }
 
 pub fn main() {

@@ -10,6 +10,7 @@ import server/owned
 import server/verbs { Verbs }
 import ./access { Controller, Member, Reports }
 import ./corrections
+import ./names
 import ./outcomes { Counts, Outcome }
 import ./query { Only }
 import ./results
@@ -52,7 +53,7 @@ fn upload(caller: SignedIn<Text>, edit tx: Tx, night: Date, sent: Upload) {
     fail error.bad_request("A night can't be in the future, or before 1900.")
   }
 
-  outcome = Outcome.of(sent.counts.map(counts => standardized(counts)), reason_in(sent))
+  outcome = Outcome.of(sent.counts.map(counts => names.merge_spellings(counts)), reason_in(sent))
     else fail error.bad_request("Send either counts or a failure.")
   save(edit tx, controller, night, outcome)
 }
@@ -65,7 +66,7 @@ spec fn is_what_was_sent(outcome: Outcome, sent: Upload) -> Bool {
   match outcome {
     :counts(counts) => (reason_in(sent) returns none)
       and sent.counts is some(given)
-      and outcomes.is_renaming(counts, given)
+      and names.is_merge_of(counts, given)
     :failure(reason) =>
       sent.counts is none and reason_in(sent) returns some(given) and given == reason
   }
@@ -83,20 +84,6 @@ fn reason_in(sent: Upload) -> Text? {
   }
 
   (try reason).replace("\u{0}", "\u{fffd}")
-}
-
-fn standardized(counts: Counts) -> Counts {
-  outcomes.with_standard_names(counts) catch e {
-    fail match e {
-      :too_many_species => error.bad_request("A report has at most {outcomes.max_species} species.")
-      :bad_name(name) => outcomes.refusal_of(name)
-      :too_many_moths(species) => error.with_sentence(
-        error.bad_request("A species has too many moths."),
-        `The counts of "{species}" add up to over a billion.`,
-        [("species", species)],
-      )
-    }
-  }
 }
 
 fn save(edit tx: Tx, controller: Controller, night: Date, outcome: Outcome) {

@@ -1,4 +1,5 @@
-// Which spellings of a name are one species, in uploads and in corrections.
+// Which spellings of a name are one species, in uploads and in corrections. names.tests has the
+// rules by themselves.
 import json
 import keys { FakeKeys }
 import sql
