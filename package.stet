@@ -9,7 +9,7 @@ limits src/main.stet
   only src/access may use server/tables
 
   // Reports are written in one place, which also ends the site's cached results.
-  only src/reports may use src/access.own_reports
+  only src/uploads may use src/access.own_reports
   nobody may use db.unchecked
 
   // A request is only read by hand to refuse the names that its query shouldn't have.

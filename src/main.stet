@@ -22,7 +22,9 @@ import ./names
 import ./reports
 import ./results
 import ./sites
+import ./surveying
 import ./traps
+import ./uploads
 
 // **Every route needs a session or a key,** apart from the login and the health check.
 claim before http.Router.adds(_, route, _) {
@@ -32,15 +34,15 @@ claim before http.Router.adds(_, route, _) {
 // **Only these functions write, and only an upload reaches a trap's own reports.** A new function
 // that writes has to be listed here.
 claim never uses Db.write except [
-  reports.save,
+  uploads.save,
   sites.add_site,
   traps.add_trap,
   corrections.add_correction,
   corrections.remove_correction,
 ]
 
-claim never uses access.own_reports except [reports.save]
-claim never uses reports.save except [reports.upload]
+claim never uses access.own_reports except [uploads.save]
+claim never uses uploads.save except [uploads.receive]
 
 // **Corrections are only changed under their lock,** by a commit that ends all cached results.
 claim never uses access.editable_corrections except [corrections.begin_change]
@@ -52,12 +54,13 @@ claim never uses members.allowed_by_app except [accounts.remove_member]
 claim never uses access.member_names except [traps.list_traps]
 
 // **A range is only added up in its turn,** so that results can't take every connection.
-claim never uses reports.survey_of except [results.read_in_turn]
+claim never uses surveying.survey_of except [results.read_in_turn]
 
 fn add_routes(edit router: http.Router<Text>) {
   accounts.add_routes(edit router)
   sites.add_routes(edit router)
   traps.add_routes(edit router)
+  uploads.add_routes(edit router)
   reports.add_routes(edit router)
   corrections.add_routes(edit router)
   results.add_routes(edit router)

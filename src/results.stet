@@ -11,9 +11,10 @@ import server/slots
 import server/verbs { Verbs }
 import ./access { Member }
 import ./query { Only }
-import ./reports { Range }
+import ./ranges { Range }
 import ./sites { Site }
 import ./survey { NightTotal, Observed, Richness }
+import ./surveying
 
 const time_limit = 120s
 
@@ -188,12 +189,12 @@ ResultsIn is cached.Question<Text> {
 
   fn answer(self, owner: Text, edit tx: Tx) -> Answer {
     // **An entry holds the results of its own site and range.**
-    claim before reports.survey_of(_, site_id, range) {
+    claim before surveying.survey_of(_, site_id, range) {
       owner.to_int() == some(site_id) and range == @range
     }
 
     claim if succeeds {
-      last reports.survey_of returned survey and match result {
+      last surveying.survey_of returned survey and match result {
         :richness(found) => @topic is :richness and found == survey.richness()
         :species(items) => @topic is :species and items == survey.species_list()
         :nights(totals) => @topic is :nights and totals == survey.nightly()
@@ -201,7 +202,7 @@ ResultsIn is cached.Question<Text> {
     }
 
     site_id = owner.to_int() else panic("an entry's owner is a site's id")
-    survey = reports.survey_of(edit tx, site_id, @range)
+    survey = surveying.survey_of(edit tx, site_id, @range)
     match @topic {
       :richness => :richness(survey.richness())
       :species => :species(survey.species_list())
