@@ -9,10 +9,9 @@ import server/row
 import server/row_ids { Id }
 import server/verbs { Verbs }
 import ./access { Corrections, Ecologist, Member }
-import ./chains { Chains }
+import ./cache
 import ./names
 import ./query { Only }
-import ./results
 
 pub fn add_routes(edit router: http.Router<Text>) {
   router.read("GET /corrections", list_corrections)
@@ -26,11 +25,6 @@ Correction is Json { writes_null = true }
 
 fn list_corrections(_: Member, paging: Only<owned.Wanted<100>>) -> Page<Correction> {
   db.page<Correction>(access.corrections(), "id", paging.value.page())
-}
-
-pub fn read_chains(edit tx: Tx) -> Chains {
-  all = tx.all<Correction>("select * from {access.corrections()}")
-  Chains(Map.of(all, correction => (correction.name, correction.counts_as)))
 }
 
 // ## Adding and removing
@@ -88,9 +82,9 @@ fn remove_correction(ecologist: Ecologist, edit tx: Tx, id: Int) {
 // Changes take turns from here until they commit, on every copy of the server. So what one has
 // checked stays true, and ids are committed in order. The commit also ends every site's results.
 fn begin_change(edit tx: Tx, ecologist: Ecologist) -> sql.Writable<Corrections, sql.Everyone> {
-  claim results.forget_all called
+  claim cache.forget_all called
 
   tx.execute("select pg_advisory_xact_lock(hashtext(current_schema() || '.correction'))")
-  results.forget_all(edit tx)
+  cache.forget_all(edit tx)
   access.editable_corrections(ecologist)
 }

@@ -24,6 +24,7 @@ import ./results
 import ./sites
 import ./surveying
 import ./traps
+import ./turns
 import ./uploads
 
 // **Every route needs a session or a key,** apart from the login and the health check.
@@ -54,7 +55,7 @@ claim never uses members.allowed_by_app except [accounts.remove_member]
 claim never uses access.member_names except [traps.list_traps]
 
 // **A range is only added up in its turn,** so that results can't take every connection.
-claim never uses surveying.survey_of except [results.read_in_turn]
+claim never uses surveying.survey_of except [turns.read_in_turn]
 
 fn add_routes(edit router: http.Router<Text>) {
   accounts.add_routes(edit router)
@@ -88,12 +89,12 @@ pub fn main() {
   var opened = db.open_from_settings(db.all_read_committed())
   opened.set_max_connections(connections)
   opened.migrate<database.Migrations>()
-  opened.track_changes()  // for the cache in results.stet
+  opened.track_changes()  // for cache.stet
 
   with Db = opened,
       session.Sessions = session_sql.in_db(),
       slots.Slots = slots.SlotTable.new(),
-      settings.Given = settings.give(results.Turns(connections)) {
+      settings.Given = settings.give(turns.Turns(connections)) {
     members.add_admin_from_env("ADMIN_NAME", "ADMIN_PASSWORD", access.accounts, Int(Role.owner))
     cores.each(config.core_count(port), _ => {
       http.serve(host, port, http_config, access.sign_in, error_reply, add_routes)

@@ -1,7 +1,9 @@
 // Reads a site's reports, and the project's corrections, into a survey.
+import sql { Row }
 import time { Date }
 import server/db { Tx }
-import ./corrections
+import ./access
+import ./chains { Chains }
 import ./outcomes { Outcome }
 import ./ranges { Range }
 import ./reports { Report, page_of_reports }
@@ -22,10 +24,10 @@ pub fn survey_of(edit tx: Tx, site_id: Int, range: Range) -> Survey {
 
   // **They're counted by the corrections that it read.**
   claim if succeeds {
-    last corrections.read_chains returned chains and identical(result.chains, chains)
+    last read_chains returned chains and identical(result.chains, chains)
   }
 
-  var survey = Survey(corrections.read_chains(edit tx))
+  var survey = Survey(read_chains(edit tx))
   var wanted = db.PageRequest { limit: reports.page_size }
   var previous: (Date, Int)? = none
   loop {
@@ -52,6 +54,13 @@ pub fn survey_of(edit tx: Tx, site_id: Int, range: Range) -> Survey {
     if page.next is none { return survey }
     wanted.after = page.next
   }
+}
+
+data Link is Row { name: Text, counts_as: Text? }
+
+fn read_chains(edit tx: Tx) -> Chains {
+  links = tx.all<Link>("select name, counts_as from {access.corrections()}")
+  Chains(Map.of(links, link => (link.name, link.counts_as)))
 }
 
 spec fn is_next_page(after: Text?) -> Bool {

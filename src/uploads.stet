@@ -6,10 +6,10 @@ import server/db { Tx }
 import server/http { SignedIn }
 import server/verbs { Verbs }
 import ./access { Controller }
+import ./cache
 import ./names
 import ./outcomes { Counts, Outcome }
 import ./reports { Report }
-import ./results
 
 pub fn add_routes(edit router: http.Router<Text>) {
   // The body has room for as many species as a report may have, with the longest names, even if
@@ -82,7 +82,7 @@ fn save(edit tx: Tx, controller: Controller, night: Date, outcome: Outcome) {
   }
 
   // **The site's cached results end with the same commit.**
-  claim if succeeds { results.forget(site_id: controller.site_id) called }
+  claim if succeeds { cache.forget(site_id: controller.site_id) called }
 
   counts: json.AsText<Counts>? = if outcome is :counts(caught) { json.AsText(caught) } else { none }
   failure: Text? = if outcome is :failure(reason) { reason } else { none }
@@ -100,7 +100,7 @@ fn save(edit tx: Tx, controller: Controller, night: Date, outcome: Outcome) {
   }
 
   // A failure changes the results too, if it replaces counts.
-  results.forget(edit tx, controller.site_id)
+  cache.forget(edit tx, controller.site_id)
 }
 
 fn is_just(report: Report, controller: Controller, night: Date, outcome: Outcome) -> Bool {
