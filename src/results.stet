@@ -1,15 +1,14 @@
 // The routes that give a site's curve, estimate, species and nightly catches for a range of nights.
-import csv
 import json { Json }
 import server/http
 import server/sheets
 import server/verbs { Verbs }
 import ./access { Member }
-import ./cache { ResultsIn }
+import ./cache
 import ./query { Only }
 import ./ranges { Range }
-import ./sites { Site }
-import ./survey { NightTotal, Observed, Richness }
+import ./spreadsheets
+import ./survey { Observed, Richness }
 import ./turns
 
 pub fn add_routes(edit router: http.Router<Text>) {
@@ -25,119 +24,56 @@ pub fn add_routes(edit router: http.Router<Text>) {
   })
 }
 
+// ## JSON
+
 fn show_richness(_: Member, site_id: Int, range: Only<Range>) -> Richness {
-  (_, found) = richness_in(site_id, range.value)
+  (_, :richness(found)) = turns.read_in_turn(site_id, range.value, :richness)
+    else panic("an answer is on its question's topic")
   found
 }
 
 data SpeciesList is Json { items: List<Observed> }
 
 fn list_species(_: Member, site_id: Int, range: Only<Range>) -> SpeciesList {
-  (_, items) = species_in(site_id, range.value)
+  (_, :species(items)) = turns.read_in_turn(site_id, range.value, :species)
+    else panic("an answer is on its question's topic")
   SpeciesList { items }
 }
 
-fn richness_in(site_id: Int, range: Range) -> (Site, Richness) {
-  (site, :richness(found)) = turns.read_in_turn(site_id, ResultsIn { range, topic: :richness })
-    else panic("an answer is on its question's topic")
-  (site, found)
-}
-
-fn species_in(site_id: Int, range: Range) -> (Site, List<Observed>) {
-  (site, :species(items)) = turns.read_in_turn(site_id, ResultsIn { range, topic: :species })
-    else panic("an answer is on its question's topic")
-  (site, items)
-}
-
-fn nights_in(site_id: Int, range: Range) -> (Site, List<NightTotal>) {
-  (site, :nights(totals)) = turns.read_in_turn(site_id, ResultsIn { range, topic: :nights })
-    else panic("an answer is on its question's topic")
-  (site, totals)
-}
-
 // ## Spreadsheets
-// Each row names its site, so that several sites' sheets can be stacked.
 
-fn download_curve(_: Member, site_id: Int, range: Only<Range>) -> http.Response {
-  (site, found) = richness_in(site_id, range.value)
-  var sheet = csv.Writer.for_people(',', [:words])
-  sheet.write_row(["site", "night", "nights", "trap_nights", "individuals", "species"])
-  for index, point in found.curve {
-    sheet.write_row([
-      site.name,
-      "{point.night}",
-      "{index + 1}",
-      "{point.trap_nights}",
-      "{point.individuals}",
-      "{point.species}",
-    ])
+table Sheet | topic: cache.Topic {
+  curve     | :richness
+  estimate  | :richness
+  species   | :species
+  nights    | :nights
+}
+
+fn download(sheet: Sheet, site_id: Int, range: Range) -> http.Response {
+  (site, answer) = turns.read_in_turn(site_id, range, sheet.topic)
+  written = match (sheet, answer) {
+    (:curve, :richness(found)) => spreadsheets.curve(site.name, found)
+    (:estimate, :richness(found)) => spreadsheets.estimate(site.name, range, found)
+    (:species, :species(items)) => spreadsheets.species(site.name, items)
+    (:nights, :nights(totals)) => spreadsheets.nights(site.name, totals)
+    else => panic("an answer is on its question's topic")
   }
 
-  sheets.download("site-{site_id}-curve.csv", sheet)
+  sheets.download("site-{site_id}-{sheet.name}.csv", written)
+}
+
+fn download_curve(_: Member, site_id: Int, range: Only<Range>) -> http.Response {
+  download(:curve, site_id, range.value)
 }
 
 fn download_estimate(_: Member, site_id: Int, range: Only<Range>) -> http.Response {
-  (site, found) = richness_in(site_id, range.value)
-  columns: List<(Text, Text)> = [
-    ("site", site.name),
-    ("from", cell(range.value.from)),
-    ("to", cell(range.value.to)),
-    ("nights", "{found.nights}"),
-    ("trap_nights", "{found.trap_nights}"),
-    ("individuals", "{found.individuals}"),
-    ("observed_species", "{found.observed_species}"),
-    ("singletons", "{found.singletons}"),
-    ("doubletons", "{found.doubletons}"),
-    ("chao1", cell(found.chao1?.estimate)),
-    ("lower_95", cell(found.chao1?.lower_95)),
-    ("upper_95", cell(found.chao1?.upper_95)),
-    ("excluded", "{found.excluded}"),
-  ]
-
-  var sheet = csv.Writer.for_people(',', [:words])
-  sheet.write_row(columns.map(((heading, _)) => heading))
-  sheet.write_row(columns.map(((_, value)) => value))
-  sheets.download("site-{site_id}-estimate.csv", sheet)
+  download(:estimate, site_id, range.value)
 }
 
 fn download_species(_: Member, site_id: Int, range: Only<Range>) -> http.Response {
-  (site, items) = species_in(site_id, range.value)
-  var sheet = csv.Writer.for_people(',', [:words, :words])
-  sheet.write_row(["site", "species", "individuals", "nights", "first_night", "last_night"])
-  for item in items {
-    sheet.write_row([
-      site.name,
-      item.species,
-      "{item.individuals}",
-      "{item.nights}",
-      "{item.first_night}",
-      "{item.last_night}",
-    ])
-  }
-
-  sheets.download("site-{site_id}-species.csv", sheet)
+  download(:species, site_id, range.value)
 }
 
 fn download_nights(_: Member, site_id: Int, range: Only<Range>) -> http.Response {
-  (site, totals) = nights_in(site_id, range.value)
-  var sheet = csv.Writer.for_people(',', [:words])
-  sheet.write_row(["site", "night", "traps", "individuals", "species", "per_trap", "excluded"])
-  for total in totals {
-    sheet.write_row([
-      site.name,
-      "{total.night}",
-      "{total.traps}",
-      "{total.individuals}",
-      "{total.species}",
-      "{total.per_trap()}",
-      "{total.excluded}",
-    ])
-  }
-
-  sheets.download("site-{site_id}-nights.csv", sheet)
-}
-
-// A missing value is an empty cell, which a spreadsheet leaves out of an average, unlike a 0.
-fn cell<T: Shown>(value: T?) -> Text {
-  if value is some(shown) { "{shown}" } else { "" }
+  download(:nights, site_id, range.value)
 }

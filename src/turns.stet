@@ -4,7 +4,8 @@ import error
 import settings
 import server/db
 import server/slots
-import ./cache { Answer, ResultsIn }
+import ./cache { Answer, ResultsIn, Topic }
+import ./ranges { Range }
 import ./sites { Site }
 
 // This covers both the wait and the work.
@@ -19,12 +20,12 @@ pub fn Turns.new(connections: Int) -> Turns {
   Turns { in_all, per_member: max(in_all * 3 / 4, 1) }
 }
 
-pub fn read_in_turn(site_id: Int, question: ResultsIn) -> (Site, Answer) {
+pub fn read_in_turn(site_id: Int, range: Range, topic: Topic) -> (Site, Answer) {
   turns = settings.Given<Turns>.get()
   slots.run_when_free("results", () => turns.in_all, time_limit, turns.per_member, () => {
     db.snapshot(tx => {
       site = sites.find(edit tx, site_id)
-      (site, cache.ask(edit tx, site, question))
+      (site, cache.ask(edit tx, site, ResultsIn { range, topic }))
     })
   }) else fail error.unavailable(code: "busy")
 }
