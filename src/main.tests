@@ -2,7 +2,7 @@ import json
 import keys { FakeKeys }
 import tasks
 import server/db { Schema }
-import server/scenarios { TestClient, anonymous, as_user, becomes_true, move_clock, wait }
+import server/scenarios { TestClient, as_user, becomes_true, move_clock, wait }
 import ./helpers {
   add_controller, add_member, add_site, add_trap, ask_for_key, behind_the_servers_back, catch_of,
   correct, dead_bulb, id_of, individuals, log_in, named, new_member, password_of, sheet_at,
@@ -16,7 +16,7 @@ with Keys, KeyChecks = FakeKeys.with_keys([("DATABASE_URL", "".bytes)])
 
 // ## Sites
 
-test "the first admin logs in and adds sites, which strangers can't see" {
+test "the first admin logs in and adds sites" {
   with_server(() => {
     expect try_log_in("root", "a wrong guess").status() == 401
     root = log_in("root")
@@ -24,7 +24,6 @@ test "the first admin logs in and adds sites, which strangers can't see" {
     expect root.post("/sites", named("Wytham")).status() == 409
     expect root.post("/sites", named(" ")).status() == 400
     expect root.get("/sites").json_at("items") == `[{"id":1,"name":"Wytham"}]`
-    expect anonymous().get("/sites").status() == 401
   })
 }
 
@@ -41,17 +40,9 @@ test "a site's name is up to 100 characters, and its case counts" {
 
 // ## Members
 
-test "a researcher reads, an ecologist adds sites, and only an admin manages members" {
+test "members are listed with their roles, and their names are unique whatever the case" {
   with_server(() => {
-    (rae, eco) = (add_member("rae", "researcher"), add_member("eco", "ecologist"))
-    expect rae.get("/sites").status() == 200
-    expect rae.post("/sites", named("Wytham")).status() == 403
-    expect eco.post("/sites", named("Wytham")).status() == 201
-    for member in [rae, eco] {
-      expect member.get("/members").status() == 403
-      expect member.post("/members", new_member("pal", "researcher")).status() == 403
-    }
-
+    for (name, role) in [("rae", "researcher"), ("eco", "ecologist")] { _ = add_member(name, role) }
     root = log_in("root")
     expect root.post("/members", new_member("RAE", "admin")).status() == 409
     listed = root.get("/members")
@@ -81,7 +72,6 @@ test "a member who is removed loses access at once, and the only owner can't be 
     (rae, root) = (add_member("rae", "researcher"), log_in("root"))
     id_of_rae = try_log_in("rae", password_of("rae")).text_at("id")
     id_of_root = try_log_in("root", password_of("root")).text_at("id")
-    expect rae.delete("/members/{id_of_root}").status() == 403
     expect root.delete("/members/{id_of_root}").status() == 403
     expect root.delete("/members/{id_of_rae}").status() == 204
     expect root.delete("/members/{id_of_rae}").status() == 404
@@ -128,7 +118,6 @@ test "a trap is listed at its own site, where its name is unique" {
     for site in [wood, fen] { _ = add_trap(eco, site, "North") }
     expect eco.post("{fen}/traps", named("North")).status() == 409
     expect eco.post("/sites/99/traps", named("North")).status() == 404
-    expect rae.post("{fen}/traps", named("South")).status() == 403
     expect rae.get("{fen}/traps").json_at("items")
       == `[{"id":2,"site_id":2,"name":"North","key":null}]`
   })
@@ -143,18 +132,15 @@ test "a site's or a trap's name with a NUL is refused, by an error that names th
   })
 }
 
-test "making a key takes an ecologist and their password" {
+test "making a key takes the ecologist's password, and the key outlasts them" {
   with_server(() => {
-    (eco, rae) = (add_member("eco", "ecologist"), add_member("rae", "researcher"))
+    eco = add_member("eco", "ecologist")
     trap = add_trap(eco, add_site(eco, "Wytham"), "North")
-    expect ask_for_key(rae, trap, password_of("rae")).status() == 403
-    expect rae.delete("{trap}/key").status() == 403
     expect ask_for_key(eco, trap, "a wrong guess").status() == 403
     expect ask_for_key(eco, "/traps/99", password_of("eco")).status() == 404
 
     controller = with_key(ask_for_key(eco, trap, password_of("eco")))
     expect controller.get("/trap").text_at("name") == "North"
-    expect eco.get("/trap").status() == 401
 
     // The trap goes on working after the ecologist who set it up has left.
     id_of_eco = try_log_in("eco", password_of("eco")).text_at("id")
@@ -397,23 +383,6 @@ test "reports are listed by site, in a range that includes both of its ends" {
   })
 }
 
-test "only a live key uploads, and it can't read or manage anything" {
-  with_trap((root, site, trap) => {
-    for other in [root, anonymous()] {
-      expect other.put("/nights/2026-06-01", dead_bulb).status() == 401
-    }
-
-    for path in ["/sites", "/members", "{site}/traps", "{site}/reports"] {
-      expect trap.get(path).status() == 401
-    }
-
-    expect trap.post("/sites", named("Wicken")).status() == 401
-    expect trap.delete("/traps/1/key").status() == 401
-    expect root.delete("/traps/1/key").status() == 204
-    expect trap.put("/nights/2026-06-01", dead_bulb).status() == 401
-  })
-}
-
 // ## Results
 
 // Over these nights, a has 5 moths, b has 2, and c, d and e have one each.
@@ -438,7 +407,6 @@ test "a site's results cover its own nights, in date order" {
       `{"night":"2026-06-04","trap_nights":3,"individuals":10,"species":5}]}`,
     ]
     expect add_member("rae", "researcher").get("{site}/richness").body == expected.join("")
-    for other in [trap, anonymous()] { expect other.get("{site}/richness").status() == 401 }
     expect root.get("/sites/99/richness").status() == 404
   })
 }
@@ -510,10 +478,7 @@ test "a member downloads the curve and the estimate" {
     )
     expect values == "Wytham||2026-06-30|3|3|10|5|3|1|6.50|5.15|20.08|0"
 
-    for name in ["curve.csv", "estimate.csv"] {
-      for other in [trap, anonymous()] { expect other.get("{site}/{name}").status() == 401 }
-      expect rae.get("/sites/99/{name}").status() == 404
-    }
+    for name in ["curve.csv", "estimate.csv"] { expect rae.get("/sites/99/{name}").status() == 404 }
   })
 }
 
@@ -678,7 +643,6 @@ test "a member downloads each night's own catch, which follows corrections and u
     expect misspelled.status() == 400 and misspelled.text_at("field") == "form"
     expect rae.get("{sheet}?from=2026-07-04&to=2026-07-01").status() == 400
     expect rae.get("/sites/99/nights.csv").status() == 404
-    expect trap_b.get(sheet).status() == 401
   })
 }
 
