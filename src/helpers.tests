@@ -1,5 +1,6 @@
 // Steps that the scenes share. A scene runs the real server beside an empty database, on a
-// simulated network and clock that starts on 2027-03-01.
+// simulated network and clock that starts on 2027-03-01. The test database accepts any client, so
+// each file of scenes gives it an empty password.
 import csv
 import json
 import sql

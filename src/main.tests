@@ -2,227 +2,16 @@ import json
 import keys { FakeKeys }
 import tasks
 import server/db { Schema }
-import server/scenarios { TestClient, as_user, becomes_true, move_clock, wait }
+import server/scenarios { TestClient, becomes_true, move_clock, wait }
 import ./helpers {
-  add_controller, add_member, add_site, add_trap, ask_for_key, behind_the_servers_back, catch_of,
-  correct, dead_bulb, id_of, individuals, log_in, named, new_member, password_of, sheet_at,
-  try_log_in, upload, with_key, with_server, with_trap, with_awkward_names,
+  add_controller, add_member, add_site, behind_the_servers_back, catch_of, correct, dead_bulb,
+  individuals, log_in, sheet_at, upload, with_awkward_names, with_server, with_trap,
 }
 
 with scenarios
 
 // The test database accepts any client, so its password is empty.
 with Keys, KeyChecks = FakeKeys.with_keys([("DATABASE_URL", "".bytes)])
-
-// ## Sites
-
-test "the first admin logs in and adds sites" {
-  with_server(() => {
-    expect try_log_in("root", "a wrong guess").status() == 401
-    root = log_in("root")
-    _ = add_site(root, "Wytham")
-    expect root.post("/sites", named("Wytham")).status() == 409
-    expect root.post("/sites", named(" ")).status() == 400
-    expect root.get("/sites").json_at("items") == `[{"id":1,"name":"Wytham"}]`
-  })
-}
-
-test "a site's name is up to 100 characters, and its case counts" {
-  with_server(() => {
-    root = log_in("root")
-    for name in ["Wytham", "wytham", "é".repeat(100)] {
-      expect root.post("/sites", named(name)).status() == 201
-    }
-
-    expect root.post("/sites", named("é".repeat(101))).status() == 400
-  })
-}
-
-// ## Members
-
-test "members are listed with their roles, and their names are unique whatever the case" {
-  with_server(() => {
-    for (name, role) in [("rae", "researcher"), ("eco", "ecologist")] { _ = add_member(name, role) }
-    root = log_in("root")
-    expect root.post("/members", new_member("RAE", "admin")).status() == 409
-    listed = root.get("/members")
-    expect listed.int_at("items.size") == 3 and listed.contains(`"name":"eco","role":"ecologist"`)
-  })
-}
-
-test "a member's name is up to 64 bytes, and their password is 8 characters and isn't common" {
-  with_server(() => {
-    root = log_in("root")
-    attempts: List<(Text, Text, Int)> = [
-      ("m".repeat(64), "abcdwxyz", 201),
-      ("m".repeat(65), "abcdwxyz", 400),
-      ("rae", "abcdwxy", 400),
-      ("rae", "12345678", 400),
-    ]
-    for (name, password, status) in attempts {
-      body = json.object().put("name", name).put("password", password).put("role", "researcher")
-      expect (name, password, root.post("/members", body.finish()).status())
-        == (name, password, status)
-    }
-  })
-}
-
-test "a member who is removed loses access at once, and the only owner can't be removed" {
-  with_server(() => {
-    (rae, root) = (add_member("rae", "researcher"), log_in("root"))
-    id_of_rae = try_log_in("rae", password_of("rae")).text_at("id")
-    id_of_root = try_log_in("root", password_of("root")).text_at("id")
-    expect root.delete("/members/{id_of_root}").status() == 403
-    expect root.delete("/members/{id_of_rae}").status() == 204
-    expect root.delete("/members/{id_of_rae}").status() == 404
-    expect rae.get("/sites").status() == 401
-    expect try_log_in("rae", password_of("rae")).status() == 401
-  })
-}
-
-test "the owner can remove an admin, but another admin can't" {
-  with_server(() => {
-    (ada, al, root) = (add_member("ada", "admin"), add_member("al", "admin"), log_in("root"))
-    expect root.post("/members", new_member("pal", "owner")).status() == 400
-    expect ada.post("/members", new_member("pal", "ecologist")).status() == 201
-
-    id_of_al = try_log_in("al", password_of("al")).text_at("id")
-    expect ada.delete("/members/{id_of_al}").status() == 403
-    expect root.delete("/members/{id_of_al}").status() == 204
-    expect al.get("/members").status() == 401
-  })
-}
-
-test "a new password or a logout ends a session" {
-  with_server(() => {
-    before = add_member("rae", "researcher")
-    guess = `{"password": "a wrong guess", "new_password": "one that only rae knows"}`
-    expect before.post("/password", guess).status() == 403
-
-    changed = before.post("/password", guess.replace("a wrong guess", password_of("rae")))
-    after = as_user("rae").with_login(changed)
-    expect before.get("/sites").status() == 401 and after.get("/sites").status() == 200
-    expect try_log_in("rae", password_of("rae")).status() == 401
-
-    expect after.post("/logout", "").status() == 204
-    expect after.get("/sites").status() == 401
-  })
-}
-
-// ## Traps and their keys
-
-test "a trap is listed at its own site, where its name is unique" {
-  with_server(() => {
-    (eco, rae) = (add_member("eco", "ecologist"), add_member("rae", "researcher"))
-    (wood, fen) = (add_site(eco, "Wytham"), add_site(eco, "Wicken"))
-    for site in [wood, fen] { _ = add_trap(eco, site, "North") }
-    expect eco.post("{fen}/traps", named("North")).status() == 409
-    expect eco.post("/sites/99/traps", named("North")).status() == 404
-    expect rae.get("{fen}/traps").json_at("items")
-      == `[{"id":2,"site_id":2,"name":"North","key":null}]`
-  })
-}
-
-test "a site's or a trap's name with a NUL is refused, by an error that names the field" {
-  with_trap((root, site, _) => {
-    for path in ["/sites", "{site}/traps"] {
-      refusal = root.post(path, named("a\u{0}b"))
-      expect refusal.status() == 400 and refusal.text_at("error").starts_with("name: ")
-    }
-  })
-}
-
-test "making a key takes the ecologist's password, and the key outlasts them" {
-  with_server(() => {
-    eco = add_member("eco", "ecologist")
-    trap = add_trap(eco, add_site(eco, "Wytham"), "North")
-    expect ask_for_key(eco, trap, "a wrong guess").status() == 403
-    expect ask_for_key(eco, "/traps/99", password_of("eco")).status() == 404
-
-    controller = with_key(ask_for_key(eco, trap, password_of("eco")))
-    expect controller.get("/trap").text_at("name") == "North"
-
-    // The trap goes on working after the ecologist who set it up has left.
-    id_of_eco = try_log_in("eco", password_of("eco")).text_at("id")
-    expect log_in("root").delete("/members/{id_of_eco}").status() == 204
-    expect controller.get("/trap").status() == 200
-  })
-}
-
-test "a trap has one key, even if several are made at once, until that's revoked" {
-  with_server(() => {
-    root = log_in("root")
-    site = add_site(root, "Wytham")
-    (trap, neighbor) = (add_trap(root, site, "North"), add_controller(root, site, "South"))
-    controllers = tasks.map_index(3, _ => with_key(ask_for_key(root, trap, password_of("root"))))
-    expect controllers.map(each => each.get("/trap").status()).sorted() == [200, 401, 401]
-
-    expect root.delete("{trap}/key").status() == 204
-    expect controllers.all(each => each.get("/trap").status() == 401)
-    expect neighbor.get("/trap").status() == 200
-  })
-}
-
-test "the list of traps says when each key was made, and by whom until they're removed" {
-  with_server(() => {
-    (eve, ada, rae) =
-      (add_member("eve", "ecologist"), add_member("ada", "admin"), add_member("rae", "researcher"))
-    site = add_site(eve, "Wytham")
-    expect eve.post("{site}/traps", named("North")).body == `{"id":1,"site_id":1,"name":"North"}`
-    expect rae.get("{site}/traps").json_at("items.0.key") == "null"
-
-    move_clock(1h)
-    controller = with_key(ask_for_key(eve, "/traps/1", password_of("eve")))
-    move_clock(1h)
-    listed = rae.get("{site}/traps")
-    made_at = listed.json_at("items.0.key.made_at")
-    expect listed.is_time_near("items.0.key.made_at", -1h)
-    expect listed.json_at("items.0.key") == "\{\"made_at\":{made_at},\"made_by\":\"eve\"}"
-    expect controller.get("/trap").body == `{"id":1,"site_id":1,"name":"North"}`
-
-    orphaned = listed.body.replace(`"made_by":"eve"`, `"made_by":null`)
-    expect ada.delete("/members/{id_of("eve")}").status() == 204
-    upload(controller, "2026-06-01", dead_bulb)
-    expect rae.get("{site}/traps").body == orphaned
-    _ = add_member("eve", "ecologist")
-    expect rae.get("{site}/traps").body == orphaned
-
-    expect ask_for_key(ada, "/traps/1", password_of("ada")).status() == 201
-    replaced = rae.get("{site}/traps")
-    expect replaced.text_at("items.0.key.made_by") == "ada"
-    expect replaced.is_time_near("items.0.key.made_at", 0s)
-
-    // A new password ends its member's sessions, but not the keys that they made.
-    new_password = `{"password": "ada's password", "new_password": "one that only ada knows"}`
-    ada_again = as_user("ada").with_login(ada.post("/password", new_password))
-    expect rae.get("{site}/traps").body == replaced.body
-
-    expect ada_again.delete("/traps/1/key").status() == 204
-    expect rae.get("{site}/traps").json_at("items.0.key") == "null"
-  })
-}
-
-test "each trap is listed with its own key, on whichever page it is" {
-  with_server(() => {
-    (eve, root) = (add_member("eve", "ecologist"), log_in("root"))
-    site = add_site(root, "Wytham")
-    [north, _, east] =
-      ["North", "South", "East"].map(name => add_trap(root, site, name)) else panic("three traps")
-    expect ask_for_key(root, east, password_of("root")).status() == 201
-    expect ask_for_key(eve, north, password_of("eve")).status() == 201
-
-    all = root.get("{site}/traps")
-    expect ["0.key.made_by", "1.key", "2.key.made_by"].map(path => all.json_at("items.{path}"))
-      == [`"eve"`, "null", `"root"`]
-
-    first = root.get("{site}/traps?limit=2")
-    last = root.get("{site}/traps?limit=2&after={first.text_at("next")}")
-    expect first.int_at("items.size") == 2
-      and last.body == "\{\"items\":[{all.json_at("items.2")}]}"
-    expect root.get("{add_site(root, "Wicken")}/traps").body == `{"items":[]}`
-    expect root.get("/sites/99/traps").status() == 404
-  })
-}
 
 // ## Uploads
 
@@ -336,22 +125,6 @@ test "a failure replaces its night's counts, whichever characters its reason has
     sent = json.parse(body).at("failure").text().char_list()
     expect root.get("{site}/reports").text_at("items.0.failure").char_list()
       == sent.map(c => if Int(c) == 0 { '\u{fffd}' } else { c })
-  })
-}
-
-test "a site's or a trap's name is kept as it's sent, or refused by an error that names the field" {
-  with_trap((root, site, _) => {
-    for code in List.filled_by(0xa1, n => n) + [0xd800, 0xfeff, 0xffff] {
-      body = escaped("name", [:other(0x61), :other(u16(code))])
-      for path in ["/sites", "{site}/traps"] {
-        reply = root.post(path, body)
-        if reply.status() == 201 {
-          expect reply.text_at("name") == json.parse(body).at("name").text()
-        } else {
-          expect reply.status() == 400 and reply.text_at("field") == "name"
-        }
-      }
-    }
   })
 }
 

@@ -1,4 +1,4 @@
-// Rule 8: only a later owner can remove an owner.
+// Who can remove a member, and what becomes of their access.
 import keys { FakeKeys }
 import sql
 import tasks
@@ -7,13 +7,41 @@ import server/scenarios { anonymous, move_clock, start }
 import server/test_db
 import ./database
 import ./helpers {
-  add_member, admin_settings, behind_the_servers_back, id_of, log_in, password_of, try_log_in,
-  with_server,
+  add_member, admin_settings, behind_the_servers_back, id_of, log_in, new_member, password_of,
+  try_log_in, with_server,
 }
 import ./main
 
 with scenarios
 with Keys, KeyChecks = FakeKeys.with_keys([("DATABASE_URL", "".bytes)])
+
+test "a member who is removed loses access at once, and the only owner can't be removed" {
+  with_server(() => {
+    (rae, root) = (add_member("rae", "researcher"), log_in("root"))
+    id_of_rae = try_log_in("rae", password_of("rae")).text_at("id")
+    id_of_root = try_log_in("root", password_of("root")).text_at("id")
+    expect root.delete("/members/{id_of_root}").status() == 403
+    expect root.delete("/members/{id_of_rae}").status() == 204
+    expect root.delete("/members/{id_of_rae}").status() == 404
+    expect rae.get("/sites").status() == 401
+    expect try_log_in("rae", password_of("rae")).status() == 401
+  })
+}
+
+test "the owner can remove an admin, but another admin can't" {
+  with_server(() => {
+    (ada, al, root) = (add_member("ada", "admin"), add_member("al", "admin"), log_in("root"))
+    expect root.post("/members", new_member("pal", "owner")).status() == 400
+    expect ada.post("/members", new_member("pal", "ecologist")).status() == 201
+
+    id_of_al = try_log_in("al", password_of("al")).text_at("id")
+    expect ada.delete("/members/{id_of_al}").status() == 403
+    expect root.delete("/members/{id_of_al}").status() == 204
+    expect al.get("/members").status() == 401
+  })
+}
+
+// ## Rule 8: only a later owner can remove an owner
 
 fn start_with_owner(name: Str) {
   start(["ADMIN_NAME={name}", "ADMIN_PASSWORD={password_of(name)}"])
