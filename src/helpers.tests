@@ -147,3 +147,5 @@ pub table names_taken_by(route: Str) -> List<Text> {
   "GET /corrections"                 => ["after", "limit"]
   else                               => []
 }
+
+pub const night_headings = "site|night|traps|individuals|species|per_trap|excluded"

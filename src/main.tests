@@ -1,160 +1,16 @@
 import json
 import keys { FakeKeys }
 import tasks
-import server/db { Schema }
-import server/scenarios { TestClient, becomes_true, move_clock, wait }
+import server/scenarios { TestClient }
 import ./helpers {
-  add_controller, add_member, add_site, behind_the_servers_back, catch_of, correct, dead_bulb,
-  individuals, log_in, sheet_at, upload, with_awkward_names, with_server, with_trap,
+  add_controller, add_member, add_site, catch_of, correct, dead_bulb, log_in, night_headings,
+  sheet_at, upload, with_awkward_names, with_server, with_trap,
 }
 
 with scenarios
 
 // The test database accepts any client, so its password is empty.
 with Keys, KeyChecks = FakeKeys.with_keys([("DATABASE_URL", "".bytes)])
-
-// ## Uploads
-
-test "a second upload for a night replaces the first, whichever kind each is" {
-  with_trap((root, site, trap) => {
-    upload(trap, "2026-06-01", `{"counts": {"Noctua pronuba": 3, "Biston betularia": 1}}`)
-    upload(trap, "2026-06-01", `{"counts": {"noctua  pronuba": 2}}`)
-    expect root.get("{site}/reports").json_at("items.0.counts") == `{"noctua pronuba":2}`
-
-    upload(trap, "2026-06-01", dead_bulb)
-    failed = root.get("{site}/reports")
-    expect failed.text_at("items.0.failure") == "dead bulb" and not failed.contains("counts")
-
-    for body in [`{"counts": {}}`, `{"counts": {}, "failure": null}`] {
-      upload(trap, "2026-06-01", body)
-      empty = root.get("{site}/reports")
-      expect empty.json_at("items.0.counts") == `{}` and not empty.contains("failure")
-      expect empty.int_at("items.size") == 1
-    }
-  })
-}
-
-test "a report has the time of its latest upload, even if that says the same as the last" {
-  with_trap((root, site, trap) => {
-    for body in [catch_of(1), catch_of(1), dead_bulb, dead_bulb, catch_of(2)] {
-      move_clock(1h)
-      upload(trap, "2026-06-01", body)
-      expect root.get("{site}/reports").is_time_near("items.0.received_at", 0s)
-    }
-  })
-}
-
-test "an upload that's unclear is refused, and leaves the last one alone" {
-  with_trap((root, site, trap) => {
-    upload(trap, "2026-06-01", dead_bulb)
-    before = root.get("{site}/reports").body
-    unclear = [
-      "",
-      `{}`,
-      `{"counts": null}`,
-      `{"counts": []}`,
-      `{"counts": {}, "failure": "dead bulb"}`,
-      `{"counts": {}, "faliure": "dead bulb"}`,
-      `{"failure": ""}`,
-      `{"failure": null}`,
-      `{"failure": 1}`,
-      `{"failure": "a", "failure": "b"}`,
-      `{"counts": {"a": -1}}`,
-      `{"counts": {"a": 1.5}}`,
-      `{"counts": {"a": null}}`,
-      `{"counts": {"a": 1000000001}}`,
-      `{"counts": {"a": 1, "a": 2}}`,
-      `{"counts": {"a": 1, "A": 1000000000}}`,
-      `{"counts": {" ": 1}}`,
-      `{"counts": {"a": 1}, "trap_id": 2}`,
-    ]
-    for body in unclear { expect trap.put("/nights/2026-06-01", body).status() == 400 }
-    expect root.get("{site}/reports").body == before
-  })
-}
-
-fn failure_of(reason: Str) -> Text { json.object().put("failure", reason).finish() }
-
-test "a failure whose reason has a NUL takes its night out of the results" {
-  with_trap((root, site, trap) => {
-    upload(trap, "2026-06-02", `{"counts": {}}`)
-    upload(trap, "2026-06-02", `{"failure": "dead bulb\u0000"}`)
-    expect root.get("{site}/richness").int_at("nights") == 0
-    expect sheet_at(root, "{site}/nights.csv") == [night_headings]
-    expect root.get("{site}/reports").text_at("items.0.failure") == "dead bulb\u{fffd}"
-
-    upload(trap, "2026-06-02", failure_of("\u{0}".repeat(1_000)))
-    too_long = trap.put("/nights/2026-06-02", failure_of("\u{0}".repeat(1_001)))
-    expect too_long.status() == 400 and too_long.text_at("field") == "failure"
-  })
-}
-
-test "a reason that was cut in the middle of an emoji is accepted" {
-  with_trap((root, site, trap) => {
-    upload(trap, "2026-06-02", `{"failure": "dead bulb \ud83d"}`)
-    expect root.get("{site}/reports").text_at("items.0.failure") == "dead bulb \u{fffd}"
-  })
-}
-
-// What one of JSON's escapes can stand for.
-type CodeUnit = control(Control) | surrogate(Surrogate) | other(u16)
-type Control = u16 where it < 0x20
-type Surrogate = u16 where 0xd800 <= it <= 0xdfff
-type CodeUnits = List<CodeUnit> where 1 <= it.size <= 20
-
-// Returns an object whose one field is a string of those escapes.
-fn escaped(field: Str, units: [CodeUnit]) -> Text {
-  escapes = units.map(unit => match unit {
-    :control(code) => "\\u{Int(code).hex(4)}"
-    :surrogate(code) => "\\u{Int(code).hex(4)}"
-    :other(code) => "\\u{Int(code).hex(4)}"
-  })
-
-  "\{\"{field}\": \"{escapes.join("")}\"}"
-}
-
-test "a failure replaces its night's counts, whichever characters its reason has" (
-  units: CodeUnits,
-) {
-  with_trap((root, site, trap) => {
-    body = escaped("failure", units)
-    upload(trap, "2026-06-02", catch_of(1))
-    upload(trap, "2026-06-02", body)
-    expect root.get("{site}/richness").int_at("nights") == 0
-
-    sent = json.parse(body).at("failure").text().char_list()
-    expect root.get("{site}/reports").text_at("items.0.failure").char_list()
-      == sent.map(c => if Int(c) == 0 { '\u{fffd}' } else { c })
-  })
-}
-
-test "a night is a date from 1900 until tomorrow" {
-  with_trap((_, _, trap) => {
-    for night in ["1900-01-01", "2027-03-02"] { upload(trap, night, dead_bulb) }
-    for night in ["0000-01-01", "1899-12-31", "2027-03-03", "9999-12-31"] {
-      expect trap.put("/nights/{night}", dead_bulb).status() == 400
-    }
-
-    expect trap.put("/nights/2026-02-30", dead_bulb).status() == 404
-  })
-}
-
-test "reports are listed by site, in a range that includes both of its ends" {
-  with_trap((root, site, trap) => {
-    for day in [4, 2, 1, 3] { upload(trap, "2026-06-0{day}", dead_bulb) }
-    upload(add_controller(root, add_site(root, "Wicken"), "North"), "2026-06-02", dead_bulb)
-
-    listed = root.get("{site}/reports?from=2026-06-02&to=2026-06-03")
-    expect listed.int_at("items.size") == 2 and listed.text_at("items.0.night") == "2026-06-02"
-    expect listed.json_at("items.1")
-      .starts_with(`{"night":"2026-06-03","trap_id":1,"failure":"dead bulb","received_at":`)
-    expect root.get("{site}/reports?from=0001-01-01&to=9999-12-31").int_at("items.size") == 4
-    expect root.get("{site}/reports?from=0000-01-01").contains("year 1 or later")
-    expect root.get("{site}/reports?from=2026-06-03&to=2026-06-02").status() == 400
-    expect root.get("{site}/reports?from=June").status() == 400
-    expect root.get("/sites/99/reports").status() == 404
-  })
-}
 
 // ## Results
 
@@ -347,8 +203,6 @@ test "species are in order of code points, and their names can't run as formulas
 
 // ## Each night's own catch
 
-const night_headings = "site|night|traps|individuals|species|per_trap|excluded"
-
 // Adds the site Heath, and returns its path and the controller of its trap B.
 fn upload_heath(root: TestClient) -> (Text, TestClient) {
   heath = add_site(root, "Heath")
@@ -433,80 +287,5 @@ test "a failure isn't shown as a poor night, and doesn't lower the catch per tra
     // This is how a night that was sent by mistake is taken out.
     upload(south, "2026-06-01", dead_bulb)
     expect sheet_at(root, "{site}/nights.csv")[1..] == ["Wytham|2026-06-03|1|0|0|0.00|0"]
-  })
-}
-
-// ## The cache, races and faults
-
-test "results are kept until their own site gets an upload" {
-  with_trap((root, site, trap) => {
-    elsewhere = add_controller(root, add_site(root, "Wicken"), "North")
-    upload(trap, "2026-06-01", catch_of(1))
-    expect individuals(root, site) == 1
-    expect root.get("{site}/species").int_at("items.0.individuals") == 1
-    expect sheet_at(root, "{site}/nights.csv")[1] == "Wytham|2026-06-01|1|1|1|1.00|0"
-
-    // The results only show this change once they're worked out again.
-    behind_the_servers_back(db.unchecked(`update report set counts = '{"a": 100}'`))
-    upload(elsewhere, "2026-06-01", catch_of(7))
-    wait(25h)
-    expect individuals(root, site) == 1 and individuals(root, "/sites/2") == 7
-    expect root.get("{site}/species").int_at("items.0.individuals") == 1
-    expect sheet_at(root, "{site}/nights.csv")[1] == "Wytham|2026-06-01|1|1|1|1.00|0"
-
-    upload(trap, "2026-06-02", catch_of(1))
-    expect individuals(root, site) == 101
-    expect root.get("{site}/species").int_at("items.0.individuals") == 101
-    expect sheet_at(root, "{site}/nights.csv")[1] == "Wytham|2026-06-01|1|100|1|100.00|0"
-  })
-}
-
-test "the database refuses a report with both counts and a failure, or neither" {
-  with_trap((_, _, trap) => {
-    upload(trap, "2026-06-01", dead_bulb)
-    expect behind_the_servers_back(db.unchecked(`update report set counts = '{}'`)) fails _
-    expect behind_the_servers_back(db.unchecked("update report set failure = null")) fails _
-  })
-}
-
-test "of several uploads for one night at once, just one is kept" {
-  with_trap((root, site, trap) => {
-    simulate(only: [], () => {
-      _ = tasks.map_index(4, i => upload(trap, "2026-06-01", catch_of(1 << i)))
-    })
-
-    expect individuals(root, site) is 1 | 2 | 4 | 8
-  })
-}
-
-test "results that are asked for after an upload include it, while other traps upload and read" {
-  with_trap((root, site, north) => {
-    traps = [north, add_controller(root, site, "South"), add_controller(root, site, "East")]
-    simulate(only: [], () => {
-      _ = tasks.map_index(traps.size, i => {
-        _ = individuals(root, site)
-        upload(traps[i], "2026-06-01", catch_of(1 << i))
-        expect (individuals(root, site) & (1 << i)) != 0
-      })
-    })
-
-    expect individuals(root, site) == 7
-  })
-}
-
-test "whatever fails during an upload, the results match what's stored, and a retry counts once" {
-  set_time_limit(120s)
-  with_trap((root, site, trap) => {
-    upload(trap, "2026-06-01", catch_of(1))
-    expect individuals(root, site) == 1
-
-    reply = simulate(() => trap.put("/nights/2026-06-01", catch_of(2)))
-    expect becomes_true(5m, () => root.get("{site}/reports").end is :status(200))
-    stored = root.get("{site}/reports").int_at("items.0.counts.a")
-    expect stored == 2 or (stored == 1 and reply.end is not :status(204))
-    expect individuals(root, site) == stored
-
-    upload(trap, "2026-06-01", catch_of(2))
-    expect individuals(root, site) == 2
   })
 }

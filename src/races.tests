@@ -1,5 +1,5 @@
-// Requests that overlap. Each of the database's replies takes a while here, so a request is a
-// series of steps, and a sweep starts another request before, between and after each of them.
+// Requests that overlap. In most of these each of the database's replies takes a while, so a
+// request is a series of steps, and a sweep starts another before, between and after each of them.
 import concurrency_check { Call, Timing }
 import keys { FakeKeys }
 import tasks
@@ -185,6 +185,31 @@ test "wherever a key is replaced during a list of traps, that shows the old key 
 }
 
 // ## Several callers
+
+test "of several uploads for one night at once, just one is kept" {
+  with_trap((root, site, trap) => {
+    simulate(only: [], () => {
+      _ = tasks.map_index(4, i => upload(trap, "2026-06-01", catch_of(1 << i)))
+    })
+
+    expect individuals(root, site) is 1 | 2 | 4 | 8
+  })
+}
+
+test "results that are asked for after an upload include it, while other traps upload and read" {
+  with_trap((root, site, north) => {
+    traps = [north, add_controller(root, site, "South"), add_controller(root, site, "East")]
+    simulate(only: [], () => {
+      _ = tasks.map_index(traps.size, i => {
+        _ = individuals(root, site)
+        upload(traps[i], "2026-06-01", catch_of(1 << i))
+        expect (individuals(root, site) & (1 << i)) != 0
+      })
+    })
+
+    expect individuals(root, site) == 7
+  })
+}
 
 type Trap = north | south
 type Step = send(Trap) | send_failure(Trap) | ask | revoke(Trap)
