@@ -149,3 +149,11 @@ pub table names_taken_by(route: Str) -> List<Text> {
 }
 
 pub const night_headings = "site|night|traps|individuals|species|per_trap|excluded"
+
+// Over these nights, a has 5 moths, b has 2, and c, d and e have one each.
+pub fn upload_four_nights(trap: TestClient) {
+  upload(trap, "2026-06-04", `{"counts": {"A": 1, "b": 1, "d": 1, "e": 1}}`)
+  upload(trap, "2026-06-01", `{"counts": {"a": 4, "b": 1, "c": 1, "z": 0}}`)
+  upload(trap, "2026-06-02", dead_bulb)
+  upload(trap, "2026-06-03", `{"counts": {}}`)
+}

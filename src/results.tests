@@ -1,14 +1,125 @@
-// The whole server against a plain model, which keeps each trap's latest report for each night and
-// each name's correction, and works out every figure from scratch.
+// The richness and the species list, and then all of the results against a plain model.
 import keys { FakeKeys }
 import server/scenarios { TestClient, kill, start }
 import ./chao1
 import ./helpers {
-  add_controller, add_site, dead_bulb, log_in, sheet_at, try_correct, upload, with_server,
+  add_controller, add_member, add_site, correct, dead_bulb, log_in, sheet_at, try_correct, upload,
+  upload_four_nights, with_server, with_trap,
 }
 
 with scenarios
 with Keys, KeyChecks = FakeKeys.with_keys([("DATABASE_URL", "".bytes)])
+
+// ## Richness
+
+test "a site's results cover its own nights, in date order" {
+  with_trap((root, site, trap) => {
+    upload_four_nights(trap)
+    elsewhere = add_controller(root, add_site(root, "Wicken"), "North")
+    upload(elsewhere, "2026-06-02", `{"counts": {"x": 1}}`)
+
+    expected = [
+      `{"nights":3,"trap_nights":3,"individuals":10,"excluded":0,"observed_species":5,`,
+      `"singletons":3,"doubletons":1,"chao1":{"estimate":6.50,"lower_95":5.15,"upper_95":20.08},`,
+      `"curve":[{"night":"2026-06-01","trap_nights":1,"individuals":6,"species":3},`,
+      `{"night":"2026-06-03","trap_nights":2,"individuals":6,"species":3},`,
+      `{"night":"2026-06-04","trap_nights":3,"individuals":10,"species":5}]}`,
+    ]
+    expect add_member("rae", "researcher").get("{site}/richness").body == expected.join("")
+    expect root.get("/sites/99/richness").status() == 404
+  })
+}
+
+test "a range has only its own nights, and one with only failures has no estimate" {
+  with_trap((root, site, trap) => {
+    upload_four_nights(trap)
+    expect root.get("{site}/richness?to=2026-06-03").int_at("observed_species") == 3
+    expect root.get("{site}/richness?from=2026-06-02").int_at("singletons") == 4
+    expect root.get("{site}/richness?from=2026-06-04&to=2026-06-01").status() == 400
+
+    failed = root.get("{site}/richness?from=2026-06-02&to=2026-06-02")
+    expect failed.int_at("nights") == 0 and failed.contains(`"chao1":null,"curve":[]`)
+  })
+}
+
+test "failures change nothing, unless one replaces a night's counts" {
+  with_trap((root, site, north) => {
+    upload(north, "2026-06-02", `{"counts": {"a": 1, "b": 1}}`)
+    before = root.get("{site}/richness").body
+
+    south = add_controller(root, site, "South")
+    for day in 1..=3 { upload(south, "2026-06-0{day}", dead_bulb) }
+    expect root.get("{site}/richness").body == before
+
+    upload(south, "2026-06-02", `{"counts": {"a": 1}}`)
+    both = root.get("{site}/richness")
+    expect (both.int_at("nights"), both.int_at("trap_nights"), both.int_at("doubletons"))
+      == (1, 2, 1)
+
+    upload(south, "2026-06-02", dead_bulb)
+    expect root.get("{site}/richness").body == before
+  })
+}
+
+test "each report is counted once, even where a page ends in the middle of a night" {
+  with_trap((root, site, north) => {
+    traps = [north, add_controller(root, site, "South")]
+    for day in 1..=26 {
+      for trap in traps {
+        upload(trap, "2026-06-{day.zero_pad(2)}", `{"counts": {"a": 1}}`)
+      }
+    }
+
+    found = root.get("{site}/richness")
+    expect (found.int_at("nights"), found.int_at("individuals")) == (26, 52)
+    expect root.get("{site}/richness?from=2026-06-02").int_at("individuals") == 50
+  })
+}
+
+// ## The species list
+
+test "the species list counts a date once, and leaves out those on which there was a 0" {
+  with_trap((root, site, north) => {
+    upload_four_nights(north)
+    south = add_controller(root, site, "South")
+    upload(south, "2026-06-04", `{"counts": {"a": 2, "c": 0}}`)
+
+    expect sheet_at(root, "{site}/species.csv?from=2026-06-01")[..4] == [
+      "site|species|individuals|nights|first_night|last_night",
+      "Wytham|a|7|2|2026-06-01|2026-06-04",
+      "Wytham|b|2|2|2026-06-01|2026-06-04",
+      "Wytham|c|1|1|2026-06-01|2026-06-01",
+    ]
+    listed = root.get("{site}/species")
+    expect listed.int_at("items.size") == 5
+    expect listed.json_at("items.0")
+      == `{"species":"a","individuals":7,"nights":2,"first_night":"2026-06-01","last_night":"2026-06-04"}`
+    expect root.get("{site}/species?from=2026-06-02&to=2026-06-03").body == `{"items":[]}`
+
+    for name in ["species", "species.csv"] {
+      expect root.get("/sites/99/{name}").status() == 404
+      expect root.get("{site}/{name}?from=2026-06-04&to=2026-06-01").status() == 400
+    }
+  })
+}
+
+test "species are in order of code points, and their names can't run as formulas or become numbers" {
+  with_trap((root, site, trap) => {
+    // UTF-16 would put the last two the other way round.
+    names = ["1e5", "=a1", "a", "a b", "a-c", "ab", "z", "\u{e9}", "\u{ff41}", "\u{20000}"]
+    counts = Map.of(names.reversed(), name => (name, 1))
+    upload(trap, "2026-06-01", json.object().put("counts", counts).finish())
+
+    listed = root.get("{site}/species")
+    for at, name in names { expect listed.text_at("items.{at}.species") == name }
+    expect sheet_at(root, "{site}/species.csv")[1..3]
+      == ["Wytham|'1e5|1|1|2026-06-01|2026-06-01", "Wytham|'=a1|1|1|2026-06-01|2026-06-01"]
+  })
+}
+
+// ## A plain model
+// It keeps each trap's latest report for each night and each name's correction, and works out every
+// figure from scratch.
 
 // There are few of each, so that traps share nights, uploads replace each other, ranges are asked
 // for again and rare species are common.
