@@ -1,12 +1,12 @@
 // Rule 6, for every route that the server has, including those that are added later.
 import keys { FakeKeys }
 import server/access_test { Customer }
-import server/scenarios { TestClient, anonymous, as_user, fill_in_path, served_routes }
+import server/scenarios { TestClient, anonymous, as_user, served_routes }
 import server/test_db
 import server/two_worlds
 import ./helpers {
-  add_controller, add_member, add_site, add_trap, ask_for_key, correct, dead_bulb, id_of, log_in,
-  named, password_of, try_log_in, upload, with_key, with_server,
+  add_controller, add_member, add_site, add_trap, ask_for_key, correct, dead_bulb, failure_of,
+  id_of, log_in, named, password_of, path_of, paths_of, upload, with_key, with_server,
 }
 
 with scenarios
@@ -64,8 +64,7 @@ fn set_up_callers() -> List<(Caller, TestClient)> {
   revoked = add_controller(root, site, "Stolen")
   expect root.delete("/traps/2/key").status() == 204
   removed = add_member("gil", "admin")
-  id_of_gil = try_log_in("gil", password_of("gil")).text_at("id")
-  expect root.delete("/members/{id_of_gil}").status() == 204
+  expect root.delete("/members/{id_of("gil")}").status() == 204
 
   [
     (:stranger, anonymous()),
@@ -88,7 +87,7 @@ test "each route lets in the callers that it's for, and turns away all others" {
     callers = set_up_callers()
     for (route, audience) in audiences {
       [method, pattern] = route.words().list() else panic("a route is a method and a path")
-      path = fill_in_path(pattern.replace(":night", "2026-06-01"), ["1"])[0]
+      path = path_of(pattern)
       for (caller, client) in callers {
         status = client.call(method, path, "").status()
         if refusal(audience, caller) is some(expected) {
@@ -141,7 +140,7 @@ test "no route shows a trap's key a member's name or id" {
 
     members = ["root", "evelyn", id_of("root"), id_of("evelyn")]
     for (method, pattern) in served_routes() {
-      for path in fill_in_path(pattern.replace(":night", "2026-06-01"), ["1", "2"]) {
+      for path in paths_of(pattern, ["1", "2"]) {
         reply = controller.call(method, path, if method == "PUT" { dead_bulb } else { "" })
         expect (path, members.filter(text => reply.contains(text))) == (path, [])
       }
@@ -155,7 +154,7 @@ fn set_up_team(name: Str) -> Customer {
   site = add_site(root, "{name} wood")
   trap = add_trap(root, site, "{name} ride")
   controller = with_key(ask_for_key(root, trap, password_of("root")))
-  upload(controller, "2026-06-01", json.object().put("failure", "{name} in the funnel").finish())
+  upload(controller, "2026-06-01", failure_of("{name} in the funnel"))
   upload(controller, "2026-06-02", `{"counts": {"a": 1, "b": 1, "c": 2}}`)
   upload(add_controller(root, site, "{name} glade"), "2026-06-01", `{"counts": {"a": 1}}`)
   _ = correct(root, "{name} moth", "a")

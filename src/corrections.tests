@@ -1,10 +1,10 @@
 import keys { FakeKeys }
 import tasks
-import server/scenarios { Reply, TestClient, becomes_true, kill, set_peer, start }
+import server/scenarios { TestClient, becomes_true, kill, set_peer, start }
 import ./helpers {
-  add_member, behind_the_servers_back, correct, correction_of, log_in, try_correct, with_server,
-  with_trap, add_site, catch_of, individuals, add_controller, upload, dead_bulb, sheet_at,
-  with_awkward_names,
+  add_controller, add_member, add_site, behind_the_servers_back, catch_of, correct, correction_of,
+  corrections_of, dead_bulb, figures, individuals, log_in, sheet_at, try_correct, upload,
+  with_awkward_names, with_server, with_trap,
 }
 import ./survey
 
@@ -12,8 +12,7 @@ with scenarios
 with Keys, KeyChecks = FakeKeys.with_keys([("DATABASE_URL", "".bytes)])
 
 fn corrected_names(member: TestClient) -> List<Text> {
-  listed = member.get("/corrections")
-  List.filled_by(Size(listed.int_at("items.size")), at => listed.text_at("items.{at}.name"))
+  corrections_of(member).map(((_, name, _)) => name)
 }
 
 // Returns the reason that's given for a 409.
@@ -171,12 +170,6 @@ fn upload_wood_and_fen() -> TestClient {
   trap = add_controller(root, fen, "A")
   upload(trap, "2026-06-01", `{"counts": {"Peppered Moth": 1, "Biston betularia": 1}}`)
   trap
-}
-
-// Returns those fields of a site's richness, with spaces between them.
-fn figures(member: TestClient, site: Str, fields: Str, query: Str = "") -> Text {
-  found = member.get("{site}/richness{query}")
-  fields.words().map(field => found.json_at(field)).join(" ")
 }
 
 // Returns each species' name, moths and nights.

@@ -5,12 +5,20 @@ import csv
 import json
 import sql
 import server/db { Schema }
-import server/scenarios { Reply, TestClient, anonymous, as_user }
+import server/scenarios { Reply, TestClient, anonymous, as_user, fill_in_path, set_peer }
 import server/test_db
 import ./database
 import ./main
 
 pub const admin_settings: List<Text> = ["ADMIN_NAME=root", "ADMIN_PASSWORD=root's password"]
+
+// Returns the migrations before the one whose statement has that text, to make an old database.
+pub fn steps_before(text: Str) -> List<db.Step> {
+  steps = database.Migrations.steps
+  at = steps.find_where(step => step.statement().with_placeholders().contains(text))
+    else panic("a migration has that text")
+  copy steps[..at]
+}
 
 pub fn with_server(scene: fn()) {
   test_db.run(main.main, database.Migrations.steps, settings: admin_settings, scene)
@@ -91,14 +99,31 @@ pub fn upload(controller: TestClient, night: Str, body: Str) {
   expect controller.put("/nights/{night}", body).status() == 204
 }
 
+// `counts` is a JSON object. It's sent just as it's written, so it may repeat a key.
+pub fn with_counts(counts: Str) -> Text { "\{\"counts\": {counts}}" }
+
+pub fn catch_of(moths: Int) -> Text { with_counts(json.object().put("a", moths).finish()) }
+
+pub fn failure_of(reason: Str) -> Text { json.object().put("failure", reason).finish() }
+
 pub const dead_bulb: Str = `{"failure": "dead bulb"}`
+
+// Over these nights, a has 5 moths, b has 2, and c, d and e have one each.
+pub fn upload_four_nights(trap: TestClient) {
+  upload(trap, "2026-06-04", `{"counts": {"A": 1, "b": 1, "d": 1, "e": 1}}`)
+  upload(trap, "2026-06-01", `{"counts": {"a": 4, "b": 1, "c": 1, "z": 0}}`)
+  upload(trap, "2026-06-02", dead_bulb)
+  upload(trap, "2026-06-03", `{"counts": {}}`)
+}
+
+// Returns those fields of a site's richness, with spaces between them.
+pub fn figures(member: TestClient, site: Str, fields: Str, query: Str = "") -> Text {
+  found = member.get("{site}/richness{query}")
+  fields.words().map(field => found.json_at(field)).join(" ")
+}
 
 pub fn individuals(member: TestClient, site: Str) -> Int {
   member.get("{site}/richness").int_at("individuals")
-}
-
-pub fn catch_of(moths: Int) -> Text {
-  json.object().object("counts", json.object().put("a", moths)).finish()
 }
 
 // If `counts_as` is none, the name is excluded.
@@ -118,6 +143,18 @@ pub fn correct(ecologist: TestClient, name: Str, counts_as: Str?) -> Text {
   "/corrections/{reply.int_at("id")}"
 }
 
+// Returns each correction's id, name and target.
+pub fn corrections_of(member: TestClient) -> List<(Int, Text, Text)> {
+  listed = member.get("/corrections")
+  List.filled_by(Size(listed.int_at("items.size")), at => {
+    (
+      listed.int_at("items.{at}.id"),
+      listed.text_at("items.{at}.name"),
+      listed.json_at("items.{at}.counts_as"),
+    )
+  })
+}
+
 // Returns a download's rows, each with | between its cells.
 pub fn sheet_at(member: TestClient, path: Str) -> List<Text> {
   reply = member.get(path)
@@ -126,11 +163,30 @@ pub fn sheet_at(member: TestClient, path: Str) -> List<Text> {
   csv.rows(reply.body, ',').map(row => row.join("|"))
 }
 
+pub const night_headings = "site|night|traps|individuals|species|per_trap|excluded"
+
 // Sends a statement straight to the database, so that the server doesn't know of it.
 pub fn behind_the_servers_back(statement: sql.Statement) {
   with db.Pool = db.new_pool(), db.Db = test_db.of_scene() {
     db.transaction(tx => tx.execute(statement))
   }
+}
+
+// Gives trap 1, at site 1, that many nights with no moths after the date `after`. A read then takes
+// a round trip to the database for every 25 of them.
+pub fn make_reads_slow(after: Str, nights: Int, round_trip: Duration) {
+  behind_the_servers_back(db.unchecked("""
+    insert into report (site_id, night, trap_id, counts, received_at)
+    select 1, {after}::text::date + n, 1, '\{}', now() from generate_series(1, {nights}::int) n
+    """))
+  set_peer("sql", :slow(round_trip))
+}
+
+// Returns a path that a route's pattern matches.
+pub fn path_of(pattern: Str) -> Text { paths_of(pattern, ["1"])[0] }
+
+pub fn paths_of(pattern: Str, ids: [Text]) -> List<Text> {
+  fill_in_path(pattern.replace(":night", "2026-06-01"), ids)
 }
 
 // The query parameters that README.md gives each route. One that has none ignores its query.
@@ -146,14 +202,4 @@ pub table names_taken_by(route: Str) -> List<Text> {
   "GET /sites/:site_id/traps"        => ["after", "limit"]
   "GET /corrections"                 => ["after", "limit"]
   else                               => []
-}
-
-pub const night_headings = "site|night|traps|individuals|species|per_trap|excluded"
-
-// Over these nights, a has 5 moths, b has 2, and c, d and e have one each.
-pub fn upload_four_nights(trap: TestClient) {
-  upload(trap, "2026-06-04", `{"counts": {"A": 1, "b": 1, "d": 1, "e": 1}}`)
-  upload(trap, "2026-06-01", `{"counts": {"a": 4, "b": 1, "c": 1, "z": 0}}`)
-  upload(trap, "2026-06-02", dead_bulb)
-  upload(trap, "2026-06-03", `{"counts": {}}`)
 }

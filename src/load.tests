@@ -2,27 +2,20 @@
 // database's replies takes a second here, so that a modest site is as slow as a very large one.
 import keys { FakeKeys }
 import tasks
-import server/db
-import server/scenarios { Reply, TestClient, fill_in_path, served_routes, set_peer, wait }
+import server/scenarios { Reply, TestClient, served_routes, wait }
 import server/test_db
 import ./database
 import ./helpers {
-  add_controller, add_member, add_site, add_trap, admin_settings, behind_the_servers_back, catch_of,
-  log_in, names_taken_by, password_of, try_log_in, upload, with_trap,
+  add_controller, add_member, add_site, add_trap, admin_settings, catch_of, id_of, log_in,
+  make_reads_slow, names_taken_by, password_of, path_of, try_log_in, upload, with_trap,
 }
 import ./main
 
 with scenarios
 with Keys, KeyChecks = FakeKeys.with_keys([("DATABASE_URL", "".bytes)])
 
-// Site 1 then takes 40 s to add up, which is longer than an upload may wait.
-fn make_results_slow() {
-  behind_the_servers_back(db.unchecked("""
-    insert into report (site_id, night, trap_id, counts, received_at)
-    select 1, date '2020-01-01' + n, 1, '\{}', now() from generate_series(1, 900) n
-    """))
-  set_peer("sql", :slow(1s))
-}
+// These take 40 s to add up, which is longer than an upload may wait.
+const many_nights = 900
 
 // Has each of the members ask for that many ranges at once, and returns the replies. The ranges all
 // differ, and each has all of the site's nights. A route that takes no range is asked without one.
@@ -50,7 +43,7 @@ fn while_crowded(
 test "an upload is accepted while a member asks for many long ranges" {
   set_time_limit(120s)
   with_trap((root, site, trap) => {
-    make_results_slow()
+    make_reads_slow("2020-01-01", many_nights, 1s)
     _ = while_crowded([root], 14, "{site}/richness", () => upload(trap, "2026-06-01", catch_of(1)))
   })
 }
@@ -72,13 +65,13 @@ test "whatever members are reading, a trap can upload, and the owner can log in 
     site = add_site(root, "Wytham")
     (trap, spare) = (add_controller(root, site, "North"), add_trap(root, site, "Spare"))
     crowd = ["ada", "al", "amy"].map(name => add_member(name, "admin"))
-    make_results_slow()
+    make_reads_slow("2020-01-01", many_nights, 1s)
 
     for (method, pattern) in served_routes() {
       if method != "GET" or pattern == "/trap" { continue }
 
       takes_range = names_taken_by("GET {pattern}").has("to")
-      replies = while_crowded(crowd, ranges, fill_in_path(pattern, ["1"])[0], takes_range, () => {
+      replies = while_crowded(crowd, ranges, path_of(pattern), takes_range, () => {
         statuses = tasks.all(
           () => promptly(() => trap.put("/nights/2026-06-01", catch_of(1))),
           () => promptly(() => try_log_in("root", password_of("root"))),
@@ -96,7 +89,7 @@ test "one member's long ranges don't hold up another's results" {
   set_time_limit(120s)
   with_trap((root, site, _) => {
     (rae, fen) = (add_member("rae", "researcher"), add_site(root, "Wicken"))
-    make_results_slow()
+    make_reads_slow("2020-01-01", many_nights, 1s)
     replies = while_crowded([rae], 14, "{site}/richness", () => {
       expect promptly(() => root.get("{fen}/richness")) == 200
     })
@@ -109,8 +102,8 @@ test "a member who is removed while their requests wait isn't shown what's uploa
   set_time_limit(120s)
   with_trap((root, site, trap) => {
     rae = add_member("rae", "researcher")
-    id_of_rae = try_log_in("rae", password_of("rae")).text_at("id")
-    make_results_slow()
+    id_of_rae = id_of("rae")
+    make_reads_slow("2020-01-01", many_nights, 1s)
     replies = while_crowded([rae], 14, "{site}/richness", () => {
       expect root.delete("/members/{id_of_rae}").status() == 204
       upload(trap, "2026-06-01", catch_of(1))

@@ -1,7 +1,7 @@
 // What each route does with a query string.
 import keys { FakeKeys }
-import server/scenarios { Reply, TestClient, anonymous, fill_in_path, served_routes }
-import ./helpers { add_controller, log_in, names_taken_by, upload, with_trap }
+import server/scenarios { TestClient, anonymous, served_routes }
+import ./helpers { add_controller, figures, log_in, names_taken_by, path_of, upload, with_trap }
 
 with scenarios
 with Keys, KeyChecks = FakeKeys.with_keys([("DATABASE_URL", "".bytes)])
@@ -20,20 +20,18 @@ fn expect_refusal(member: TestClient, path: Str, name: Str) {
   expect reply.text_at("error").starts_with("{name}: ") and reply.text_at("field") == name
 }
 
-fn totals(reply: Reply) -> (Int, Int, Text) {
-  (reply.int_at("nights"), reply.int_at("observed_species"), reply.json_at("chao1.estimate"))
-}
+const totals = "nights observed_species chao1.estimate"
 
 test "a range's names may be percent-encoded, its values empty, and a stray ? or & is skipped" {
   with_may_and_june((root, site, _) => {
     for june in [
       "?from=2026-06-01", "?%66rom=2026-06-01", "?from=2026-06-01&", "?&from=2026-06-01&?",
     ] {
-      expect (june, totals(root.get("{site}/richness{june}"))) == (june, (1, 2, "2.00"))
+      expect (june, figures(root, site, totals, june)) == (june, "1 2 2.00")
     }
 
     for all in ["", "?from=", "?from&to=", "?", "??", "?&&"] {
-      expect (all, totals(root.get("{site}/richness{all}"))) == (all, (2, 5, "11.00"))
+      expect (all, figures(root, site, totals, all)) == (all, "2 5 11.00")
     }
   })
 }
@@ -79,10 +77,6 @@ test "a limit has to be from 1 to a page's size, and a name after ?? is unknown"
 }
 
 // ## Every route
-
-fn path_of(pattern: Str) -> Text {
-  fill_in_path(pattern.replace(":night", "2026-06-01"), ["1"])[0]
-}
 
 test "each route either ignores its query, or refuses all that it can't use of it" {
   with_may_and_june((root, site, _) => {

@@ -3,12 +3,11 @@
 import concurrency_check { Call, Timing }
 import keys { FakeKeys }
 import tasks
-import server/db
 import server/scenarios { TestClient, set_peer, wait }
 import server/test_db
 import ./helpers {
-  add_controller, add_member, ask_for_key, behind_the_servers_back, catch_of, correct, dead_bulb,
-  individuals, password_of, sheet_at, upload, with_key, with_trap,
+  add_controller, add_member, ask_for_key, catch_of, correct, dead_bulb, individuals,
+  make_reads_slow, password_of, sheet_at, upload, with_key, with_trap,
 }
 
 with scenarios
@@ -37,19 +36,13 @@ fn staggered<A: Owned, B: Owned>(
 
 // ## A change and a read
 
-// These reports have no moths, and make a read of site 1 last for five pages.
-fn make_reads_long() {
-  behind_the_servers_back(db.unchecked("""
-    insert into report (site_id, night, trap_id, counts, received_at)
-    select 1, date '2026-06-01' + n, 1, '\{}', now() from generate_series(1, 110) n
-    """))
-  set_peer("sql", :slow(round_trip))
-}
+// A read of this many nights lasts for five pages.
+const five_pages = 110
 
 test "wherever an upload falls in a long read, the reads that follow it include it" {
   set_time_limit(120s)
   with_trap((root, site, trap) => {
-    make_reads_long()
+    make_reads_slow("2026-06-01", five_pages, round_trip)
 
     var overlapping = Set<Int>()
     for lag in -10..=20 {
@@ -90,7 +83,7 @@ test "wherever a correction comes or goes in a long read, the reads that follow 
   (shown, is_removal) = (each(Route.all), each(false, true))
   with_trap((root, _, trap) => {
     upload(trap, "2026-06-01", catch_of(1))
-    make_reads_long()
+    make_reads_slow("2026-06-01", five_pages, round_trip)
 
     var overlapping = Set<Bool>()
     for lag in -16..=20 {

@@ -5,10 +5,9 @@ import tasks
 import server/db
 import server/scenarios { anonymous, move_clock, start }
 import server/test_db
-import ./database
 import ./helpers {
   add_member, admin_settings, behind_the_servers_back, id_of, log_in, new_member, password_of,
-  try_log_in, with_server,
+  steps_before, try_log_in, with_server,
 }
 import ./main
 
@@ -18,8 +17,8 @@ with Keys, KeyChecks = FakeKeys.with_keys([("DATABASE_URL", "".bytes)])
 test "a member who is removed loses access at once, and the only owner can't be removed" {
   with_server(() => {
     (rae, root) = (add_member("rae", "researcher"), log_in("root"))
-    id_of_rae = try_log_in("rae", password_of("rae")).text_at("id")
-    id_of_root = try_log_in("root", password_of("root")).text_at("id")
+    id_of_rae = id_of("rae")
+    id_of_root = id_of("root")
     expect root.delete("/members/{id_of_root}").status() == 403
     expect root.delete("/members/{id_of_rae}").status() == 204
     expect root.delete("/members/{id_of_rae}").status() == 404
@@ -34,7 +33,7 @@ test "the owner can remove an admin, but another admin can't" {
     expect root.post("/members", new_member("pal", "owner")).status() == 400
     expect ada.post("/members", new_member("pal", "ecologist")).status() == 201
 
-    id_of_al = try_log_in("al", password_of("al")).text_at("id")
+    id_of_al = id_of("al")
     expect ada.delete("/members/{id_of_al}").status() == 403
     expect root.delete("/members/{id_of_al}").status() == 204
     expect al.get("/members").status() == 401
@@ -141,7 +140,7 @@ test "the owners in a database from before the order was recorded keep theirs" {
       ('m0600000000000a000000000000000000', 'abe', 'abe', 3, ''),
       ('m06000000000001ffffffffffffffffff', 'old', 'old', 3, '')
     """
-  steps = database.Migrations.steps[..9]
+  steps = steps_before("create table member_order")
   test_db.run(main.main, steps, settings: admin_settings, inserts: [old_owners], () => {
     // They're given root's password, so that they can log in.
     behind_the_servers_back(

@@ -4,7 +4,7 @@ import server/scenarios { TestClient, kill, start }
 import ./chao1
 import ./helpers {
   add_controller, add_member, add_site, correct, dead_bulb, log_in, sheet_at, try_correct, upload,
-  upload_four_nights, with_server, with_trap,
+  upload_four_nights, with_counts, with_server, with_trap,
 }
 
 with scenarios
@@ -108,7 +108,7 @@ test "species are in order of code points, and their names can't run as formulas
     // UTF-16 would put the last two the other way round.
     names = ["1e5", "=a1", "a", "a b", "a-c", "ab", "z", "\u{e9}", "\u{ff41}", "\u{20000}"]
     counts = Map.of(names.reversed(), name => (name, 1))
-    upload(trap, "2026-06-01", json.object().put("counts", counts).finish())
+    upload(trap, "2026-06-01", with_counts(json.encode(counts)))
 
     listed = root.get("{site}/species")
     for at, name in names { expect listed.text_at("items.{at}.species") == name }
@@ -154,7 +154,7 @@ fn Sent.body(self) -> Text {
   var counts = Map.of(Moth.all, kind => (kind.spelled(0), 0))
   for at, moth in moths { counts.increment(moth.spelled(@day + at / 2)) }
 
-  json.object().put("counts", counts).finish()
+  with_counts(json.encode(counts))
 }
 
 // A correction whose `counts_as` is none is an exclusion.

@@ -6,25 +6,17 @@ import sql
 import server/db { Schema }
 import server/scenarios { TestClient, anonymous, becomes_true, kill, start }
 import server/test_db
-import ./database
 import ./helpers {
-  admin_settings, ask_for_key, password_of, with_key, behind_the_servers_back, correction_of,
-  log_in, sheet_at, try_correct, upload, with_trap, with_awkward_names,
+  admin_settings, ask_for_key, behind_the_servers_back, correction_of, corrections_of, figures,
+  log_in, password_of, sheet_at, steps_before, try_correct, upload, with_awkward_names, with_counts,
+  with_key, with_trap,
 }
 import ./main
 
 with scenarios
 with Keys, KeyChecks = FakeKeys.with_keys([("DATABASE_URL", "".bytes)])
 
-fn with_counts(counts: Str) -> Text { "\{\"counts\": {counts}}" }
-
-// Returns the individuals, the excluded moths, the species and the estimate.
-fn totals(member: TestClient, site: Str) -> Text {
-  found = member.get("{site}/richness")
-  ["individuals", "excluded", "observed_species", "chao1.estimate"]
-    .map(field => found.json_at(field))
-    .join(" ")
-}
+const totals = "individuals excluded observed_species chao1.estimate"
 
 fn upload_two_nights(trap: TestClient) {
   upload(trap, "2026-06-01", with_counts(`{"Arctia caja": 40, "\ufeffNoctua pronuba": 1}`))
@@ -42,7 +34,7 @@ test "invisible characters are dropped from the names in an upload or a correcti
       "Wytham|arctia caja|42|2|2026-06-01|2026-06-02",
       "Wytham|noctua pronuba|2|2|2026-06-01|2026-06-02",
     ]
-    expect totals(root, site) == "44 0 2 2.00"
+    expect figures(root, site, totals) == "44 0 2 2.00"
 
     expect try_correct(root, "Noctua pro\u{0}nuba", "\u{200b}Arctia caja").body
       == `{"id":1,"name":"noctua pronuba","counts_as":"arctia caja"}`
@@ -131,7 +123,7 @@ test "the counts of one species' spellings are added together, up to a billion" 
       expect root.get("{site}/reports").json_at("items.2.counts")
         == `{"noctua pronuba":3,"biston betularia":1}`
       expect sheet_at(root, "{site}/nights.csv")[3] == "Wytham|2026-06-03|1|4|2|4.00|0"
-      expect totals(root, site) == "48 0 3 3.00"
+      expect figures(root, site, totals) == "48 0 3 3.00"
     }
 
     upload(trap, "2026-06-04", with_counts(`{"arctia caja": 999999999, "ARCTIA CAJA": 1}`))
@@ -145,7 +137,7 @@ test "apostrophes and hyphens that look alike are one species, in uploads and co
     upload(trap, "2026-10-01", with_counts(`{"Blair's Shoulder-knot": 1}`))
     upload(trap, "2026-10-02", with_counts(`{"Blair\u2019s Shoulder-knot": 1}`))
     upload(trap, "2026-10-03", with_counts(`{"Blair's Shoulder\u2011knot": 1}`))
-    expect totals(root, site) == "3 0 1 1.00"
+    expect figures(root, site, totals) == "3 0 1 1.00"
     expect sheet_at(root, "{site}/species.csv")[1..]
       == ["Wytham|blair's shoulder-knot|3|3|2026-10-01|2026-10-03"]
 
@@ -161,7 +153,8 @@ test "apostrophes and hyphens that look alike are one species, in uploads and co
 
 // ## What was stored before punctuation was matched
 
-const old_steps: [db.Step] = database.Migrations.steps[..11]
+fn old_steps() -> List<db.Step> { steps_before("create function plain_punctuation") }
+
 const moor = "/sites/1"
 
 fn start_and_wait() {
@@ -171,7 +164,7 @@ fn start_and_wait() {
 
 // Starts the server on a database from then, which has Moor's counts from 2026-08-01 onward.
 fn after_upgrade(nights: [Text], corrections: [(Text, Text?)], scene: fn(TestClient)) {
-  test_db.run(main.main, old_steps, autostart: false, settings: admin_settings, () => {
+  test_db.run(main.main, old_steps(), autostart: false, settings: admin_settings, () => {
     behind_the_servers_back(db.unchecked("insert into site (name) values ('Moor')"))
     behind_the_servers_back(db.unchecked("insert into trap (site_id, name) values (1, 'North')"))
     for at, counts in nights {
@@ -211,7 +204,7 @@ test "old nights and corrections are matched too, and those that now clash are r
         == `{"id":2,"name":"vine's rustic","counts_as":"hoplodrina ambigua"}`
       expect listed.json_at("items.1")
         == `{"id":3,"name":"blair's mocha","counts_as":"cyclophora puppillaria"}`
-      expect totals(root, moor) == "7 0 3 3.00"
+      expect figures(root, moor, totals) == "7 0 3 3.00"
       expect sheet_at(root, "{moor}/species.csv")[1..] == [
         "Moor|cyclophora puppillaria|3|2|2026-08-01|2026-08-02",
         "Moor|hoplodrina ambigua|2|1|2026-08-01|2026-08-01",
@@ -228,7 +221,7 @@ test "old nights and corrections are matched too, and those that now clash are r
 
 test "an old night keeps all of its moths, even if its spellings add up to over a billion" {
   after_upgrade([`{"a-b": 1000000000, "a\u2010b": 1000000000, "a\u2212b": 1}`], [], root => {
-    expect totals(root, moor) == "2000000001 0 1 1.00"
+    expect figures(root, moor, totals) == "2000000001 0 1 1.00"
     expect root.get("{moor}/reports").status() == 200
   })
 }
@@ -252,18 +245,6 @@ fn OldName.stored(self) -> Text { "{@letter.name}{@marks.text}" }
 fn OldName.plain(self) -> Text { "{@letter.name}'-" }
 
 type OldCorrections = Map<OldName, OldName?> where it.size <= 12
-
-// Returns each correction's id, name and target.
-fn corrections_of(member: TestClient) -> List<(Int, Text, Text)> {
-  listed = member.get("/corrections")
-  List.filled_by(Size(listed.int_at("items.size")), at => {
-    (
-      listed.int_at("items.{at}.id"),
-      listed.text_at("items.{at}.name"),
-      listed.json_at("items.{at}.counts_as"),
-    )
-  })
-}
 
 test "old data is just as it would be if it were sent now, in the plain spelling" (
   caught: Map<OldName, u8>,
@@ -303,7 +284,7 @@ test "of 10,000 old corrections that become one loop, just the newest is removed
     insert into correction (name, counts_as)
     select '\u{2018}' || n, '\u{2019}' || (n + 1) % 10000 from generate_series(9999, 0, -1) n
     """
-  test_db.run(main.main, old_steps, settings: admin_settings, inserts: [old_chain], () => {
+  test_db.run(main.main, old_steps(), settings: admin_settings, inserts: [old_chain], () => {
     root = log_in("root")
     expect root.delete("/corrections/10000").status() == 404
     expect try_correct(root, "'0", "'1").text_at("code") == "loop"

@@ -4,7 +4,7 @@ import tasks
 import server/scenarios { as_user, move_clock }
 import ./helpers {
   add_controller, add_member, add_site, ask_for_key, dead_bulb, id_of, log_in, named, password_of,
-  try_log_in, upload, with_key, with_server,
+  upload, with_key, with_server,
 }
 
 with scenarios
@@ -33,8 +33,7 @@ test "making a key takes the ecologist's password, and the key outlasts them" {
     expect controller.get("/trap").text_at("name") == "North"
 
     // The trap goes on working after the ecologist who set it up has left.
-    id_of_eco = try_log_in("eco", password_of("eco")).text_at("id")
-    expect log_in("root").delete("/members/{id_of_eco}").status() == 204
+    expect log_in("root").delete("/members/{id_of("eco")}").status() == 204
     expect controller.get("/trap").status() == 200
   })
 }

@@ -2,7 +2,9 @@
 import json
 import keys { FakeKeys }
 import server/scenarios { becomes_true, move_clock }
-import ./helpers { catch_of, dead_bulb, individuals, night_headings, sheet_at, upload, with_trap }
+import ./helpers {
+  catch_of, dead_bulb, failure_of, individuals, night_headings, sheet_at, upload, with_trap,
+}
 
 with scenarios
 with Keys, KeyChecks = FakeKeys.with_keys([("DATABASE_URL", "".bytes)])
@@ -94,8 +96,6 @@ test "whatever fails during an upload, the results match what's stored, and a re
 }
 
 // ## Rule 14: a failure's reason
-
-fn failure_of(reason: Str) -> Text { json.object().put("failure", reason).finish() }
 
 test "a failure whose reason has a NUL takes its night out of the results" {
   with_trap((root, site, trap) => {
