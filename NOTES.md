@@ -38,10 +38,6 @@ None.
 - One that could be refused for several reasons is given the first of these: its name has one, it would make a loop, there are 10,000.
 
 ### Results
-- The curve is the collector's, in date order. It isn't smoothed by rarefaction.
-- Chao1 is `S + f1(f1 - 1) / (2(f2 + 1))`, with no `(n - 1) / n` factor.
-- The interval is Chao's log-normal one. That's undefined with fewer than two singletons, and it then runs from the number observed up to Chao's bound for that case.
-- If no moth was caught in the range, or all were excluded, there's no estimate: `chao1` is null, and its cells in the spreadsheet are empty.
 - A species with a count of 0 is stored, but wasn't observed. A trap whose whole catch is excluded still worked that night.
 - In a spreadsheet, a site's or a species' name that would run as a formula or be changed as a number has a `'` before it.
 - Results are those of one moment during their request. So one that was already being worked out when an upload or a correction was answered may be without it.

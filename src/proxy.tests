@@ -11,7 +11,7 @@ with Keys, KeyChecks = FakeKeys.with_keys([("DATABASE_URL", "".bytes)])
 const readme: Str = embed "../README.md"
 
 fn proxy_settings() -> List<Text> {
-  section = readme.cut_text("## Behind a proxy").1 else return []
+  section = readme.cut_text("### Behind a proxy").1 else return []
   command = section.lines().first_where(line => line.starts_with("    export ")) else return []
   command.trim_prefix("    export ").words().map(setting => "{setting}")
 }
